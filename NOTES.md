@@ -1,0 +1,14 @@
+# Notes
+
+## Open questions
+- **What should happen to two long spellings that only look like each other?** With "m" ~ "rn" and "m" ~ "nn", "rn" and "nn" need one skeleton. A skeleton is made a character at a time, so that would make "r" clash with "n", which nobody asked for. Such a table is refused, with the pair at fault, until the user adds "r" ~ "n" or drops a pair.
+- **Should names be normalized first?** The spec has the user supply every look-alike, so the package has no Unicode data of its own. Case and the two ways to type "é" count as differences unless the caller normalizes names or pairs them.
+
+## Rules that must always hold
+1. The skeleton of a skeleton is itself.
+2. Two names clash exactly when their skeletons are equal.
+3. Nobody gets past the check by swapping a look-alike into a name, however long the chain of swaps.
+4. Nobody's name clashes with another unless my pairs lead from one to the other.
+5. A table that would expand forever is refused.
+6. An explanation accounts for all of both names, in order, and the two sides of each piece look alike.
+7. A name in one script, or in a permitted mixture, is never flagged as mixed, and every other name is.
