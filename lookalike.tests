@@ -1,0 +1,52 @@
+test "a spelling clashes with the character that it looks like" {
+  table = Table.new([("rn", "m")])
+  expect table.skeleton("modern") == "rnodern"
+  expect table.clashes("modern", "modem") and table.clashes("rnodem", "modern")
+  expect not table.clashes("modern", "moden") and not table.clashes("r", "n")
+}
+
+test "with no pairs, a name is its own skeleton" (name: Text) {
+  expect Table.new([]).skeleton(name) == name
+}
+
+test "a chain settles on its lowest code point" {
+  table = Table.new([("I", "l"), ("|", "ӏ"), ("l", "1"), ("ӏ", "I")])
+  expect table.skeleton("Il1|ӏ") == "11111"
+  expect table.skeleton("") == ""
+}
+
+test "a chain runs through spellings" {
+  table = Table.new([("ԁ", "d"), ("d", "cl"), ("l", "1"), ("с", "c"), ("ǆ", "ԁž")])
+  expect table.skeleton("ǆ") == "c1ž"
+  expect table.clashes("ԁ", "с1")
+}
+
+test "pairs that repeat or go round in a circle don't expand" {
+  table = Table.new([("a", "b"), ("b", "c"), ("c", "a"), ("b", "a"), ("a", "a"), ("xy", "xy")])
+  expect table.skeleton("cbaxy") == "aaaxy"
+}
+
+test "a table that would expand forever is refused" {
+  expect Table.new([("a", "ab")]) fails :expands_forever(['a'])
+  expect Table.new([("aa", "a")]) fails :expands_forever(['a'])
+  expect Table.new([("m", "rn"), ("n", "m")]) fails :expands_forever(['m', 'n'])
+  expect Table.new([("a", "bx"), ("b", "cx"), ("c", "ax")]) fails :expands_forever(['a', 'b', 'c'])
+}
+
+test "an endless spelling is found even if it isn't a character's first" {
+  expect Table.new([("a", "bc"), ("a", "ab")]) fails :expands_forever(['a'])
+}
+
+test "two spellings are accepted only if their parts look alike too" {
+  expect Table.new([("m", "rn"), ("m", "nn")]) fails :conflict(("m", "nn"))
+  expect Table.new([("oo", "00")]) fails :conflict(("oo", "00"))
+  expect Table.new([("m", "rn"), ("m", "nn"), ("r", "n")]).skeleton("m") == "nn"
+  expect Table.new([("oo", "00"), ("o", "0")]).clashes("oo", "00")
+}
+
+test "an error spells out the characters that can't be told apart" {
+  expect "{TableError.expands_forever(['a', 'а'])}"
+    == `the pairs would expand forever: "a" -> "<U+0430>" -> "a"`
+  expect "{TableError.conflict(("rn", "𝐧n"))}"
+    == `"rn" and "<U+1D427>n" can't share a skeleton unless the parts in which they differ are paired too`
+}

@@ -1,0 +1,89 @@
+// Settles chains of look-alike pairs into one mapping.
+//
+// Characters that are paired with each other form a group, whose lowest code point leads it. Each
+// of the others is replaced by the leader, and the leader by a longer spelling if the group has
+// one. Following those replacements to their end gives each character's final form.
+
+import graph
+import ./lookalike { Pair, TableError }
+
+// The final form of each character that doesn't stand for itself.
+pub type Forms = Map<Char, List<Char>>
+
+type Sides { shorter: List<Char>, longer: List<Char> }
+
+// One step toward a character's final form.
+type Replacement { from: Char, to: List<Char> }
+
+pub fn settle(pairs: [Pair]) -> Forms fails TableError {
+  replacements = replacements_of(pairs.map(pair => sides_of(pair)))
+  order = expansion_order(replacements)
+
+  // If a character has several spellings, they have to agree in the end, so the first will do.
+  var steps = Map<Char, List<Char>>()
+  for step in replacements {
+    if not steps.has(step.from) { steps[step.from] = step.to }
+  }
+
+  expand(steps, order)
+}
+
+fn sides_of(pair: Pair) -> Sides {
+  var shorter = pair.0.char_list(), longer = pair.1.char_list()
+  if shorter.size > longer.size { swap(edit shorter, edit longer) }
+  Sides { shorter, longer }
+}
+
+// A pair with no single character on either side gives no replacement.
+fn replacements_of(pairs: [Sides]) -> List<Replacement> {
+  var groups = graph.UnionFind.new()
+  for pair in pairs {
+    if pair.shorter is [a] and pair.longer is [b] { _ = groups.union(Int(a), Int(b)) }
+  }
+
+  var replacements = List<Replacement>()
+  for pair in pairs {
+    [single] = pair.shorter else continue
+    leader = Char.of(u32(groups.find(Int(single)))) else panic("a group has only characters")
+    if single != leader {
+      replacements.push(Replacement { from: single, to: [leader] })
+    }
+
+    if pair.longer is [other] {
+      if other != leader { replacements.push(Replacement { from: other, to: [leader] }) }
+    } else {
+      replacements.push(Replacement { from: leader, to: pair.longer })
+    }
+  }
+
+  replacements
+}
+
+// Orders the characters so that each comes after all that replace it. A leader is only replaced by
+// two characters or more, so any cycle makes the text longer on every round.
+fn expansion_order(replacements: [Replacement]) -> List<Char> fails TableError {
+  edges = replacements.flat_map(step => step.to.map(c => (step.from, c)))
+  match take graph.dependency_order(replacements.map(step => step.from), edges) {
+    :sorted(order) => order
+    :cycle(cycle) => fail TableError.expands_forever(cycle)
+  }
+}
+
+fn expand(steps: Map<Char, List<Char>>, order: [Char]) -> Forms {
+  var forms = Forms()
+  for replaced in order {
+    step = steps.get(replaced) else continue
+    var form = List<Char>()
+    for c in step {
+      if steps.has(c) {
+        form.extend(forms.get(c) else panic("a character's parts are settled before it is"))
+      } else {
+        form.push(c)
+      }
+    }
+
+    forms[replaced] = form
+  }
+
+  forms
+}
