@@ -7,7 +7,8 @@ pub module
 
 import ./settling
 
-// Two pieces of text that look alike. It doesn't matter which comes first.
+// Two pieces of text that look alike. It doesn't matter which comes first. A character that's
+// paired with "" is invisible, and is left out of skeletons.
 pub type Pair = (Text, Text)
 
 // Why a list of pairs can't be made into a table.

@@ -50,3 +50,25 @@ test "an error spells out the characters that can't be told apart" {
   expect "{TableError.conflict(("rn", "𝐧n"))}"
     == `"rn" and "<U+1D427>n" can't share a skeleton unless the parts in which they differ are paired too`
 }
+
+test "a character that looks like nothing is left out" {
+  table = Table.new([("\u{200b}", ""), ("rn", "m")])
+  expect table.clashes("r\u{200b}n", "\u{200b}m")
+  expect table.skeleton("\u{200b}\u{200b}") == ""
+}
+
+test "being invisible passes along a chain, in either order" {
+  pairs: List<Pair> = [("", "_"), ("_", "-"), ("=", "-_"), ("~", "==")]
+  expect Table.new(pairs).skeleton("a~=-_b") == "ab"
+  expect Table.new(pairs.reversed()).skeleton("a~=-_b") == "ab"
+}
+
+test "gaining only invisible characters isn't expanding" {
+  expect Table.new([("a", "a_"), ("b", "_a"), ("_", "")]).skeleton("ab_") == "aa"
+  expect Table.new([("_", "__"), ("_", "")]).skeleton("a_") == "a"
+}
+
+test "a longer spelling can't vanish unless its characters do" {
+  expect Table.new([("ab", "")]) fails :conflict(("ab", ""))
+  expect Table.new([("ab", ""), ("a", "")]).skeleton("abc") == "c"
+}

@@ -2,7 +2,8 @@
 //
 // Characters that are paired with each other form a group, whose lowest code point leads it. Each
 // of the others is replaced by the leader, and the leader by a longer spelling if the group has
-// one. Following those replacements to their end gives each character's final form.
+// one. Following those replacements to their end gives each character's final form. Invisible
+// characters are taken out of the pairs first, and their form is empty.
 
 import graph
 import ./lookalike { Pair, TableError }
@@ -16,20 +17,45 @@ type Sides { shorter: List<Char>, longer: List<Char> }
 type Replacement { from: Char, to: List<Char> }
 
 pub fn settle(pairs: [Pair]) -> Forms fails TableError {
-  replacements = replacements_of(pairs.map(pair => sides_of(pair)))
+  invisible = invisible_chars(pairs)
+  replacements = replacements_of(pairs.map(pair => visible_sides(pair, invisible)))
   order = expansion_order(replacements)
 
-  // If a character has several spellings, they have to agree in the end, so the first will do.
   var steps = Map<Char, List<Char>>()
+  for c in invisible { steps[c] = [] }
+
+  // If a character has several spellings, they have to agree in the end, so the first will do.
   for step in replacements {
     if not steps.has(step.from) { steps[step.from] = step.to }
   }
 
-  expand(steps, order)
+  expand(steps, invisible.keys() + order)
 }
 
-fn sides_of(pair: Pair) -> Sides {
+// A character is invisible if it's paired with nothing, or with only invisible characters.
+fn invisible_chars(pairs: [Pair]) -> Set<Char> {
+  // For each character not yet found to be invisible, the pairs to look at again if it is.
+  var mentions = Map<Char, Set<Int>>()
+  for index, pair in pairs {
+    for c in (pair.0 + pair.1).chars { _ = mentions.get_or_insert(c, Set()).add(index) }
+  }
+
+  var invisible = Set<Char>(), pending = List.filled_by(pairs.size, index => index)
+  while pending.pop() is some(index) {
+    sides = visible_sides(pairs[index], invisible)
+    if sides.shorter is [] and sides.longer is [c] {
+      invisible.add(c)
+      pending.extend((mentions.swap_remove(c) else panic("c was visible until now")).keys())
+    }
+  }
+
+  invisible
+}
+
+fn visible_sides(pair: Pair, invisible: Set<Char>) -> Sides {
   var shorter = pair.0.char_list(), longer = pair.1.char_list()
+  shorter.retain(c => not invisible.has(c))
+  longer.retain(c => not invisible.has(c))
   if shorter.size > longer.size { swap(edit shorter, edit longer) }
   Sides { shorter, longer }
 }
