@@ -19,6 +19,8 @@ pub type TableError =
   // The two sides of this pair can only be given one skeleton by making characters clash that the
   // pairs don't say are alike, as "rn" ~ "nn" would "r" and "n".
   | conflict(Pair)
+  // This character would become more characters than `max_expansion`, which is given with it.
+  | too_long(Char, Size)
 
 pub TableError is Shown {
   fn text(self) -> Text {
@@ -30,6 +32,9 @@ pub TableError is Shown {
       :conflict((left, right)) => {
         sides = "{spelled_out(left)} and {spelled_out(right)}"
         "{sides} can't share a skeleton unless the parts in which they differ are paired too"
+      }
+      :too_long(c, limit) => {
+        "{spelled_out("{c}")} would expand to more characters than max_expansion, which is {limit}"
       }
     }
   }
@@ -50,8 +55,11 @@ fn spelled_out(text: Str) -> Text {
 pub type Table { forms: settling.Forms }
 
 // Settles the pairs, whose order makes no difference to any skeleton.
-pub fn Table.new(pairs: [Pair]) -> Table fails TableError {
-  table = Table { forms: settling.settle(pairs) }
+//
+// `max_expansion` is the most characters that one may turn into. Without it, 40 pairs that each
+// double the last would come to an end in theory, but fill any machine's memory first.
+pub fn Table.new(pairs: [Pair], max_expansion: Size = 1_000) -> Table fails TableError {
+  table = Table { forms: settling.settle(pairs, max_expansion) }
 
   // Settling uses one spelling of each character, so the others may disagree with it.
   for pair in pairs {

@@ -72,3 +72,19 @@ test "a longer spelling can't vanish unless its characters do" {
   expect Table.new([("ab", "")]) fails :conflict(("ab", ""))
   expect Table.new([("ab", ""), ("a", "")]).skeleton("abc") == "c"
 }
+
+// Pairs "A" with "BB", "B" with "CC" and so on, so that "A" stands for 2^count characters.
+fn doubling_pairs(count: u8) -> List<Pair> {
+  List.filled_by(count, step => ("{Char(u8(65 + step))}", "{Char(u8(66 + step))}".repeat(2)))
+}
+
+test "a table that would fill the memory is refused" {
+  expect Table.new(doubling_pairs(60)) fails :too_long('s', 1_000)
+  expect "{TableError.too_long('s', 1_000)}"
+    == `"s" would expand to more characters than max_expansion, which is 1000`
+}
+
+test "the caller chooses how far a character may expand" {
+  expect Table.new(doubling_pairs(12), max_expansion: 4_096).skeleton("A") == "M".repeat(4_096)
+  expect Table.new(doubling_pairs(12), max_expansion: 4_095) fails :too_long('A', 4_095)
+}

@@ -16,7 +16,7 @@ type Sides { shorter: List<Char>, longer: List<Char> }
 // One step toward a character's final form.
 type Replacement { from: Char, to: List<Char> }
 
-pub fn settle(pairs: [Pair]) -> Forms fails TableError {
+pub fn settle(pairs: [Pair], max_expansion: Size) -> Forms fails TableError {
   invisible = invisible_chars(pairs)
   replacements = replacements_of(pairs.map(pair => visible_sides(pair, invisible)))
   order = expansion_order(replacements)
@@ -29,7 +29,7 @@ pub fn settle(pairs: [Pair]) -> Forms fails TableError {
     if not steps.has(step.from) { steps[step.from] = step.to }
   }
 
-  expand(steps, invisible.keys() + order)
+  expand(steps, invisible.keys() + order, max_expansion)
 }
 
 // A character is invisible if it's paired with nothing, or with only invisible characters.
@@ -95,7 +95,8 @@ fn expansion_order(replacements: [Replacement]) -> List<Char> fails TableError {
   }
 }
 
-fn expand(steps: Map<Char, List<Char>>, order: [Char]) -> Forms {
+fn expand(steps: Map<Char, List<Char>>, order: [Char], max_expansion: Size) -> Forms
+    fails TableError {
   var forms = Forms()
   for replaced in order {
     step = steps.get(replaced) else continue
@@ -106,6 +107,8 @@ fn expand(steps: Map<Char, List<Char>>, order: [Char]) -> Forms {
       } else {
         form.push(c)
       }
+
+      if form.size > max_expansion { fail TableError.too_long(replaced, max_expansion) }
     }
 
     forms[replaced] = form
