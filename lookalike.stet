@@ -5,7 +5,10 @@
 
 pub module
 
+import unicode
 import ./settling
+
+part proofs/skeletons
 
 // Two pieces of text that look alike. It doesn't matter which comes first. A character that's
 // paired with "" is invisible, and is left out of skeletons.
@@ -53,12 +56,19 @@ fn spelled_out(text: Str) -> Text {
 
 // Look-alike pairs, settled into one mapping from each character to its final form.
 pub type Table { forms: settling.Forms }
+  claim settling.is_settled(@forms)
 
 // Settles the pairs, whose order makes no difference to any skeleton.
 //
 // `max_expansion` is the most characters that one may turn into. Without it, 40 pairs that each
 // double the last would come to an end in theory, but fill any machine's memory first.
 pub fn Table.new(pairs: [Pair], max_expansion: Size = 1_000) -> Table fails TableError {
+  claim if succeeds {
+    every pair in pairs { result.clashes(pair.0, pair.1) }
+  }
+
+  claim terminates
+
   table = Table { forms: settling.settle(pairs, max_expansion) }
 
   // Settling uses one spelling of each character, so the others may disagree with it.
@@ -74,13 +84,29 @@ pub fn Table.new(pairs: [Pair], max_expansion: Size = 1_000) -> Table fails Tabl
 pub fn Table.skeleton(self, name: Str) -> Text { Text.from_chars(@reduce(name.char_list())) }
 
 // Whether two names look alike. Every name clashes with itself.
-pub fn Table.clashes(self, left: Str, right: Str) -> Bool { @skeleton(left) == @skeleton(right) }
+pub fn Table.clashes(self, left: Str, right: Str) -> Bool {
+  claim result == (@skeleton(left) == @skeleton(right))
+  claim result == (@reduced(left.char_list()) == @reduced(right.char_list()))
+
+  @skeleton(left) == @skeleton(right)
+}
 
 fn Table.reduce(self, chars: [Char]) -> List<Char> {
+  claim result == @reduced(chars)
+
   var out = List<Char>()
-  for c in chars {
+  for at, c in chars {
+    invariant out == @reduced(chars[..at])
+
     if @forms.get(c) is some(form) { out.extend(form) } else { out.push(c) }
   }
 
   out
+}
+
+// The characters of the skeleton of a name that has these. It's only for claims.
+pub spec fn Table.reduced(self, chars: [Char]) -> [Char] { chars.flat_map(c => @form_of(c)) }
+
+spec fn Table.form_of(self, c: Char) -> List<Char> {
+  if @forms.get(c) is some(form) { form } else { [c] }
 }

@@ -11,12 +11,23 @@ import ./lookalike { Pair, TableError }
 // The final form of each character that doesn't stand for itself.
 pub type Forms = Map<Char, List<Char>>
 
+// No form has a character that would be replaced in its turn.
+pub spec fn is_settled(forms: Forms) -> Bool {
+  every c: Char {
+    if forms.get(c) is some(form) {
+      every part in form { not forms.has(part) }
+    }
+  }
+}
+
 type Sides { shorter: List<Char>, longer: List<Char> }
 
 // One step toward a character's final form.
 type Replacement { from: Char, to: List<Char> }
 
 pub fn settle(pairs: [Pair], max_expansion: Size) -> Forms fails TableError {
+  claim if succeeds { is_settled(result) }
+
   invisible = invisible_chars(pairs)
   replacements = replacements_of(pairs.map(pair => visible_sides(pair, invisible)))
   order = expansion_order(replacements)
@@ -42,6 +53,8 @@ fn invisible_chars(pairs: [Pair]) -> Set<Char> {
 
   var invisible = Set<Char>(), pending = List.filled_by(pairs.size, index => index)
   while pending.pop() is some(index) {
+    decreases (mentions.size, pending.size)
+
     sides = visible_sides(pairs[index], invisible)
     if sides.shorter is [] and sides.longer is [c] {
       invisible.add(c)
@@ -97,11 +110,21 @@ fn expansion_order(replacements: [Replacement]) -> List<Char> fails TableError {
 
 fn expand(steps: Map<Char, List<Char>>, order: [Char], max_expansion: Size) -> Forms
     fails TableError {
+  claim if succeeds { is_settled(result) }
+
   var forms = Forms()
   for replaced in order {
+    invariant every c: Char {
+      if forms.get(c) is some(form) {
+        steps.has(c) and every part in form { not steps.has(part) }
+      }
+    }
+
     step = steps.get(replaced) else continue
     var form = List<Char>()
     for c in step {
+      invariant every part in form { not steps.has(part) }
+
       if steps.has(c) {
         form.extend(forms.get(c) else panic("a character's parts are settled before it is"))
       } else {

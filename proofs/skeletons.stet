@@ -1,0 +1,68 @@
+// The laws of skeletons, and the lemmas that lead to them. None of this is compiled.
+
+part of lookalike
+
+// The skeleton of a skeleton is itself.
+pub proof fn skeleton_is_final(table: Table, name: Str) {
+  claim table.skeleton(table.skeleton(name)) == table.skeleton(name)
+
+  reduced_is_final(table, name.char_list())
+  same_chars(table.skeleton(table.skeleton(name)), table.skeleton(name))
+}
+
+// Swapping a part of a name for one that it clashes with never changes the skeleton, wherever the
+// part is. So neither does any chain of swaps.
+pub proof fn swap_is_noticed(
+  table: Table,
+  name: Str,
+  disguise: Str,
+  before: [Char],
+  part: Str,
+  swapped: Str,
+  after: [Char],
+) {
+  require name.char_list() == before + part.char_list() + after
+  require disguise.char_list() == before + swapped.char_list() + after
+  require table.clashes(part, swapped)
+  claim table.clashes(name, disguise)
+}
+
+// Swaps can't lead from a name to one that has it inside, unless all that's added is invisible. If
+// they could, they could be repeated forever, so no table with such pairs can have been accepted.
+pub proof fn nothing_expands_forever(
+  table: Table,
+  name: Str,
+  longer: Str,
+  before: Str,
+  after: Str,
+) {
+  require longer.char_list() == before.char_list() + name.char_list() + after.char_list()
+  require table.clashes(name, longer)
+  claim table.skeleton(before) == "" and table.skeleton(after) == ""
+
+  same_chars(table.skeleton(before), "")
+  same_chars(table.skeleton(after), "")
+}
+
+proof fn reduced_is_final(table: Table, chars: [Char]) {
+  claim table.reduced(table.reduced(chars)) == table.reduced(chars)
+
+  reduced_is_plain(table, chars)
+  plain_is_kept(table, table.reduced(chars))
+}
+
+proof fn reduced_is_plain(table: Table, chars: [Char]) {
+  claim every c in table.reduced(chars) { not table.forms.has(c) }
+}
+
+proof fn plain_is_kept(table: Table, chars: [Char]) {
+  require every c in chars { not table.forms.has(c) }
+  claim table.reduced(chars) == chars
+}
+
+proof fn same_chars(a: Str, b: Str) {
+  claim (a.char_list() == b.char_list()) == (a == b)
+
+  unicode.utf8_round_trips_text(a)
+  unicode.utf8_round_trips_text(b)
+}
