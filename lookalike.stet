@@ -8,7 +8,7 @@ pub module
 import unicode
 import ./settling
 
-part proofs/skeletons
+part explaining, proofs/skeletons
 
 // Two pieces of text that look alike. It doesn't matter which comes first. A character that's
 // paired with "" is invisible, and is left out of skeletons.
@@ -81,7 +81,12 @@ pub fn Table.new(pairs: [Pair], max_expansion: Size = 1_000) -> Table fails Tabl
 
 // Returns the form that a name shares with all that look like it. It's a key to compare or to
 // store, and not something to show: "Bill" may become "Bi11".
-pub fn Table.skeleton(self, name: Str) -> Text { Text.from_chars(@reduce(name.char_list())) }
+pub fn Table.skeleton(self, name: Str) -> Text {
+  claim result.char_list() == @reduced(name.char_list())
+  claim terminates
+
+  Text.from_chars(@reduce(name.char_list()))
+}
 
 // Whether two names look alike. Every name clashes with itself.
 pub fn Table.clashes(self, left: Str, right: Str) -> Bool {

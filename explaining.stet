@@ -1,0 +1,100 @@
+// Explains a clash by lining the two names up.
+
+part of lookalike
+
+// A part of each name, and the skeleton that the two parts share. A side is empty if the other is
+// an invisible character.
+pub data Piece { left: Text, right: Text, skeleton: Text }
+
+pub Piece is Shown {
+  fn text(self) -> Text {
+    if @left == @right { return "{spelled_out(@left)} is in both" }
+    if @left.is_empty() or @right.is_empty() { return "{spelled_out(@left + @right)} is invisible" }
+
+    "{spelled_out(@left)} looks like {spelled_out(@right)}"
+  }
+}
+
+// Cuts two names that clash into the smallest pieces that look alike, in order. It returns none if
+// they don't clash. The pieces that are to blame are those whose sides differ.
+pub fn Table.explain(self, left: Str, right: Str) -> List<Piece>? {
+  claim (result is not none) == @clashes(left, right)
+  claim if result is some(pieces) {
+    pieces.flat_map(piece => piece.left.char_list()) == left.char_list()
+      and pieces.flat_map(piece => piece.right.char_list()) == right.char_list()
+      and every piece in pieces { @is_alike(piece) }
+  }
+
+  claim terminates
+
+  if not @clashes(left, right) { return none }
+  lefts = left.char_list()
+  rights = right.char_list()
+  var pieces = List<Piece>(), left_at: Size = 0, right_at: Size = 0
+  while left_at < lefts.size or right_at < rights.size {
+    invariant left_at <= lefts.size and right_at <= rights.size
+    invariant @reduced(lefts[left_at..]) == @reduced(rights[right_at..])
+    invariant pieces.flat_map(piece => piece.left.char_list()) == lefts[..left_at]
+    invariant pieces.flat_map(piece => piece.right.char_list()) == rights[..right_at]
+    invariant every piece in pieces { @is_alike(piece) }
+    decreases lefts.size - left_at + rights.size - right_at
+
+    (left_size, right_size) = @first_piece_sizes(lefts[left_at..], rights[right_at..])
+    pieces.push(@piece_of(lefts[left_at..][..left_size], rights[right_at..][..right_size]))
+    left_at += left_size
+    right_at += right_size
+  }
+
+  pieces
+}
+
+// Both sides of the piece reduce to its skeleton.
+pub spec fn Table.is_alike(self, piece: Piece) -> Bool {
+  @reduced(piece.left.char_list()) == piece.skeleton.char_list()
+    and @reduced(piece.right.char_list()) == piece.skeleton.char_list()
+}
+
+fn Table.piece_of(self, left: [Char], right: [Char]) -> Piece {
+  claim result.left.char_list() == left and result.right.char_list() == right
+  claim result.skeleton.char_list() == @reduced(left)
+
+  Piece {
+    left: Text.from_chars(left),
+    right: Text.from_chars(right),
+    skeleton: Text.from_chars(@reduce(left)),
+  }
+}
+
+// How many characters the first piece takes from each name.
+fn Table.first_piece_sizes(self, left: [Char], right: [Char]) -> (Size, Size) {
+  proved require left.size + right.size > 0 and @reduced(left) == @reduced(right)
+  claim result.0 <= left.size and result.1 <= right.size and result.0 + result.1 > 0
+  claim @reduced(left[..result.0]) == @reduced(right[..result.1])
+  claim @reduced(left[result.0..]) == @reduced(right[result.1..])
+
+  if left.first() == right.first() { return (1, 1) }
+  if left.first() is some(c) and @form_size(c) == 0 { return (1, 0) }
+  if right.first() is some(c) and @form_size(c) == 0 { return (0, 1) }
+
+  // The side whose skeleton is behind takes a character, until the two end at the same place.
+  var left_size: Size = 1, right_size: Size = 0, left_lead: Int = @form_size(left[0])
+  while left_lead != 0 {
+    invariant 1 <= left_size <= left.size and right_size <= right.size
+    invariant left_lead == @reduced(left[..left_size]).size - @reduced(right[..right_size]).size
+    decreases left.size - left_size + right.size - right_size
+
+    if left_lead < 0 {
+      left_lead += @form_size(left[left_size])
+      left_size += 1
+    } else {
+      left_lead -= @form_size(right[right_size])
+      right_size += 1
+    }
+  }
+
+  (left_size, right_size)
+}
+
+fn Table.form_size(self, c: Char) -> Size {
+  if @forms.get(c) is some(form) { form.size } else { 1 }
+}
