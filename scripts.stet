@@ -1,4 +1,5 @@
-// Finds the script of each character, from ranges that the user supplies.
+// Finds the script of each character, from ranges that the user supplies, and flags names that mix
+// scripts.
 
 part of lookalike
 
@@ -15,6 +16,9 @@ pub type ScriptsError =
   | backward_range(ScriptRange)
   // This character is in ranges of both these scripts.
   | two_scripts(Char, Text, Text)
+  // A mixture has this script, which no range has. If it's misspelled or its ranges are missing,
+  // the names that the mixture is meant to permit would be flagged.
+  | no_such_script(Text)
 
 pub ScriptsError is Shown {
   fn text(self) -> Text {
@@ -24,15 +28,29 @@ pub ScriptsError is Shown {
         "the {range.script} range from {ends} ends before it begins"
       }
       :two_scripts(c, one, other) => "{spelled_out("{c}")} is in both {one} and {other}"
+      :no_such_script(script) => "a mixture has the script {spelled_out(script)}, but no range does"
     }
   }
 }
 
-pub type Scripts { ranges: List<ScriptRange> }
+// The script of each character, and which scripts may appear together in a name.
+pub type Scripts {
+  ranges: List<ScriptRange>,
+  pub readonly mixtures: List<List<Text>>,
+  pub readonly neutral: List<Text>,
+}
   claim are_in_order(@ranges)
 
 // The ranges may come in any order, and those of one script may overlap.
-pub fn Scripts.new(ranges: [ScriptRange]) -> Scripts fails ScriptsError {
+//
+// A name may use any of the scripts of one mixture. The `neutral` scripts go with every other, and
+// are for digits, punctuation and combining marks. The default has Unicode's names for those.
+pub fn Scripts.new(
+  ranges: [ScriptRange],
+  mixtures: [List<Text>] = [],
+  neutral: [Text] = ["Common", "Inherited"],
+) -> Scripts fails ScriptsError {
+  claim if succeeds { result.mixtures == mixtures and result.neutral == neutral }
   claim if succeeds {
     every c: Char {
       (every range in ranges {
@@ -41,7 +59,14 @@ pub fn Scripts.new(ranges: [ScriptRange]) -> Scripts fails ScriptsError {
     }
   }
 
-  Scripts { ranges: merged(ranges.sorted_by(range => range.first)) }
+  known = Set.of(ranges.map(range => range.script))
+  for mixture in mixtures {
+    for script in mixture {
+      if not known.has(script) and script != unknown_script { fail :no_such_script(script) }
+    }
+  }
+
+  Scripts { ranges: merged(ranges.sorted_by(range => range.first)), mixtures, neutral }
 }
 
 pub fn Scripts.script_of(self, c: Char) -> Str {
@@ -53,6 +78,32 @@ pub fn Scripts.script_of(self, c: Char) -> Str {
 
   at = @ranges.partition_point(range => range.last < c)
   if @ranges.get(at) is some(range) and range.has(c) { range.script } else { unknown_script }
+}
+
+// Whether a name has several scripts, and no one mixture permits them all.
+pub fn Scripts.is_mixed(self, name: Str) -> Bool {
+  claim result
+    == not (@is_one_script(name.char_list())
+      or any mixture in @mixtures { @is_within(name.char_list(), mixture) })
+
+  used = @scripts_in(name)
+  used.size > 1 and not @mixtures.any(mixture => used.all(script => mixture.has(script)))
+}
+
+// The scripts of a name, apart from the neutral ones, in the order that they first appear.
+pub fn Scripts.scripts_in(self, name: Str) -> List<Text> {
+  claim @are_scripts_of(result, name.char_list())
+
+  chars = name.char_list()
+  var used = List<Text>()
+  for at, c in chars {
+    invariant @are_scripts_of(used, chars[..at])
+
+    script = @script_of(c)
+    if not @neutral.has(script) and not used.has(script) { used.push(script) }
+  }
+
+  used
 }
 
 // Joins the ranges that overlap, so that a binary search finds a character's only range.
@@ -90,6 +141,29 @@ fn merged(ranges: [ScriptRange]) -> List<ScriptRange> fails ScriptsError {
   }
 
   out
+}
+
+// Any two of the characters have the same script, unless one of them is neutral.
+pub spec fn Scripts.is_one_script(self, chars: [Char]) -> Bool {
+  every a in chars {
+    every b in chars {
+      @is_neutral(a) or @is_neutral(b) or @script_of(a) == @script_of(b)
+    }
+  }
+}
+
+pub spec fn Scripts.is_within(self, chars: [Char], permitted: [Text]) -> Bool {
+  every c in chars { @is_neutral(c) or permitted.has(@script_of(c)) }
+}
+
+pub spec fn Scripts.is_neutral(self, c: Char) -> Bool { @neutral.has(@script_of(c)) }
+
+// The list has each of the characters' scripts that isn't neutral once, and no others.
+pub spec fn Scripts.are_scripts_of(self, scripts: [Text], chars: [Char]) -> Bool {
+  @is_within(chars, scripts) and every j, script in scripts {
+    (every i in 0..j { scripts[i] != script })
+      and any c in chars { not @is_neutral(c) and @script_of(c) == script }
+  }
 }
 
 // Each range has characters, and they all come before those of the next.

@@ -59,3 +59,52 @@ test "ranges are refused only if one is backward or two disagree" (
     expect is_refused == is_wrong
   }
 }
+
+const sample_ranges: List<ScriptRange> = [
+  range(' ', '@', "Common"),
+  range('a', 'z', "Latin"),
+  range('\u{300}', '\u{36f}', "Inherited"),
+  range('α', 'ω', "Greek"),
+  range('а', 'я', "Cyrillic"),
+  range('ぁ', 'ゖ', "Hiragana"),
+  range('一', '\u{9fff}', "Han"),
+  range('가', '힣', "Hangul"),
+]
+
+fn sample_scripts() -> Scripts {
+  Scripts.new(sample_ranges, [["Latin", "Han", "Hiragana"], ["Latin", "Han", "Hangul"]])
+}
+
+test "a name in one script isn't mixed, whatever digits and marks it has" {
+  name = each("", "42", "anna", "иван-1984", "jose\u{301}", "αβγ")
+  expect not sample_scripts().is_mixed(name)
+}
+
+test "a mixture permits any of its scripts together" {
+  expect not sample_scripts().is_mixed(each("dj山田たろう", "山田たろう", "dj김", "金민수"))
+}
+
+test "other scripts together are mixed, and mixtures don't add up" {
+  expect sample_scripts().is_mixed(each("pаypal", "αя", "山田я", "たろう김", "dj山た김"))
+}
+
+test "the characters in no range count as one more script" {
+  expect not sample_scripts().is_mixed("արամ1")
+  expect sample_scripts().is_mixed("gօogle")
+  expect not Scripts.new(sample_ranges, [["Latin", "Unknown"]]).is_mixed("gօogle")
+}
+
+test "the caller chooses which scripts are neutral" {
+  expect Scripts.new(sample_ranges, neutral: []).is_mixed("anna1")
+  expect not Scripts.new(sample_ranges, neutral: ["Latin"]).is_mixed("djиван")
+}
+
+test "a name's scripts are listed as they first appear" {
+  expect sample_scripts().scripts_in("1яaяbօ") == ["Cyrillic", "Latin", "Unknown"]
+}
+
+test "a misspelled script in a mixture is refused" {
+  expect Scripts.new(sample_ranges, [["Han", "Hirigana"]]) fails :no_such_script("Hirigana")
+  expect "{ScriptsError.no_such_script("Hirigana")}"
+    == `a mixture has the script "Hirigana", but no range does`
+}
