@@ -8,7 +8,7 @@ pub module
 import unicode
 import ./settling
 
-part explaining, scripts, proofs/skeletons
+part explaining, scripts, strays, proofs/skeletons
 
 // Two pieces of text that look alike. It doesn't matter which comes first. A character that's
 // paired with "" is invisible, and is left out of skeletons.

@@ -1,4 +1,4 @@
-import lookalike { ScriptRange, Scripts, ScriptsError }
+import lookalike { Mixing, ScriptRange, Scripts, ScriptsError, Stray }
 
 fn range(first: Char, last: Char, script: Str) -> ScriptRange {
   ScriptRange { first, last, script }
@@ -107,4 +107,60 @@ test "a misspelled script in a mixture is refused" {
   expect Scripts.new(sample_ranges, [["Han", "Hirigana"]]) fails :no_such_script("Hirigana")
   expect "{ScriptsError.no_such_script("Hirigana")}"
     == `a mixture has the script "Hirigana", but no range does`
+}
+
+fn described(name: Str) -> Text? { sample_scripts().mixing(name).map(mixing => "{mixing}") }
+
+test "the odd characters are pointed out, with their places in bytes" {
+  expect sample_scripts().mixing("рaypаl-1") == Mixing {
+    expected: ["Latin"],
+    strays: [
+      Stray { at: 0, char: 'р', script: "Cyrillic" },
+      Stray { at: 5, char: 'а', script: "Cyrillic" },
+    ],
+  }
+
+  expect described("paypal-1") is none and described("dj山田") is none
+}
+
+test "the script or mixture that covers the most is the one expected" {
+  expect described("ивaн") == `expected Cyrillic, but "a" is Latin`
+  expect described("яя山たa")
+    == `expected Han or Hiragana or Latin, but "<U+044F>" is Cyrillic, "<U+044F>" is Cyrillic`
+  expect described("た김민") == `expected Hangul, but "<U+305F>" is Hiragana`
+}
+
+test "a tie goes to a single script, and then to whatever comes first" {
+  expect described("яa") == `expected Cyrillic, but "a" is Latin`
+  expect described("aя") == `expected Latin, but "<U+044F>" is Cyrillic`
+  expect sample_scripts().mixing("a山яя")?.expected == ["Cyrillic"]
+  expect sample_scripts().mixing("김山た")?.expected == ["Han", "Hiragana"]
+}
+
+test "a mixed name has strays, and they're the fewest characters whose removal would mend it" {
+  scripts = sample_scripts()
+  var names: List<Text> = [""]
+  for _ in 0..4 {
+    names = names.flat_map(name => "1aяた山김𝐚".char_list().map(c => "{name}{c}"))
+  }
+
+  for name in names {
+    mixing = scripts.mixing(name) else continue
+    var rest = copy name
+    for stray in mixing.strays.reversed() {
+      expect name[stray.at..].starts_with("{stray.char}")
+      expect stray.script == scripts.script_of(stray.char)
+      rest.replace_range(stray.at, stray.at + stray.char.utf8_size(), "")
+    }
+
+    expect not scripts.is_mixed(rest)
+    expect rest.char_count() == longest_unmixed(scripts, name.char_list())
+  }
+}
+
+// Tries every choice of the characters.
+fn longest_unmixed(scripts: Scripts, chars: [Char]) -> Int? {
+  var choices: List<Text> = [""]
+  for c in chars { choices += choices.map(choice => "{choice}{c}") }
+  choices.filter(choice => not scripts.is_mixed(choice)).map(choice => choice.char_count()).max()
 }
