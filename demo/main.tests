@@ -1,0 +1,19 @@
+import system { FakeLog, FakeStdout }
+
+test "honest names are welcome, and disguised ones are told why they aren't" {
+  var stdout = FakeStdout.new()
+  code = with Console = edit stdout, Log = FakeLog.new() { main() }
+  expect code == 0
+  expect stdout.out.utf8_lossy().lines() == [
+    "modern is welcome",
+    "paypal is welcome",
+    "Jos\u{e9} is welcome",
+    "иван84 is welcome",
+    "dj山田たろう is welcome",
+    `modem looks like modern: "m" looks like "rn"`,
+    "p\u{430}ypaI looks like paypal: " + `"<U+0430>" looks like "a", "I" looks like "l"`,
+    "pay\u{200b}pal looks like paypal: " + `"<U+200B>" is invisible`,
+    "Jose\u{301} is taken",
+    "b\u{430}nk mixes scripts: " + `expected Latin, but "<U+0430>" is Cyrillic`,
+  ]
+}
