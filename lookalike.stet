@@ -5,6 +5,9 @@
 
 pub module
 
+// Names come from strangers, so every index has to be proved in range.
+must only panic explicitly
+
 import unicode
 import ./settling
 

@@ -55,7 +55,8 @@ fn invisible_chars(pairs: [Pair]) -> Set<Char> {
   while pending.pop() is some(index) {
     decreases (mentions.size, pending.size)
 
-    sides = visible_sides(pairs[index], invisible)
+    pair = pairs.get(index) else panic("only the pairs' indexes are pending")
+    sides = visible_sides(pair, invisible)
     if sides.shorter is [] and sides.longer is [c] {
       invisible.add(c)
       pending.extend((mentions.swap_remove(c) else panic("c was visible until now")).keys())

@@ -56,6 +56,9 @@ fn Scripts.likeliest_scripts(self, name: Str) -> List<Text> {
   used = @scripts_in(name)
   var choices: List<List<Text>> = used.map(script => [script])
   for mixture in @mixtures { choices.push(used.filter(script => mixture.has(script))) }
-  choices.max_by(scripts => scripts.sum(script => counts[script]))
-    else panic("a mixed name has scripts")
+  choices.max_by(scripts => total_count(counts, scripts)) else panic("a mixed name has scripts")
+}
+
+fn total_count(counts: Map<Text, Int>, scripts: [Text]) -> i128 {
+  scripts.sum(script => i128(counts.get(script) else panic("the name's scripts were all counted")))
 }
