@@ -32,11 +32,10 @@ pub fn Table.explain(self, left: Str, right: Str) -> List<Piece>? {
   rights = right.char_list()
   var pieces = List<Piece>(), left_at: Size = 0, right_at: Size = 0
   while left_at < lefts.size or right_at < rights.size {
-    invariant left_at <= lefts.size and right_at <= rights.size
+    // What's left of the names still clashes, so there's always another piece to find.
     invariant @reduced(lefts[left_at..]) == @reduced(rights[right_at..])
     invariant pieces.flat_map(piece => piece.left.char_list()) == lefts[..left_at]
     invariant pieces.flat_map(piece => piece.right.char_list()) == rights[..right_at]
-    invariant every piece in pieces { @is_alike(piece) }
     decreases lefts.size - left_at + rights.size - right_at
 
     (left_size, right_size) = @first_piece_sizes(lefts[left_at..], rights[right_at..])

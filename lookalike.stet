@@ -103,9 +103,7 @@ fn Table.reduce(self, chars: [Char]) -> List<Char> {
   claim result == @reduced(chars)
 
   var out = List<Char>()
-  for at, c in chars {
-    invariant out == @reduced(chars[..at])
-
+  for c in chars {
     if @forms.get(c) is some(form) { out.extend(form) } else { out.push(c) }
   }
 

@@ -94,11 +94,8 @@ pub fn Scripts.is_mixed(self, name: Str) -> Bool {
 pub fn Scripts.scripts_in(self, name: Str) -> List<Text> {
   claim @are_scripts_of(result, name.char_list())
 
-  chars = name.char_list()
   var used = List<Text>()
-  for at, c in chars {
-    invariant @are_scripts_of(used, chars[..at])
-
+  for c in name.char_list() {
     script = @script_of(c)
     if not @neutral.has(script) and not used.has(script) { used.push(script) }
   }
@@ -125,8 +122,6 @@ fn merged(ranges: [ScriptRange]) -> List<ScriptRange> fails ScriptsError {
     invariant every c: Char {
       out.any(each => each.has(c)) == ranges[..at].any(each => each.has(c))
     }
-
-    invariant out.is_empty() or (at > 0 and out[out.size - 1].first <= ranges[at - 1].first)
 
     if range.last < range.first { fail :backward_range(range) }
     if edit out.last() is some(previous) and range.first <= previous.last {

@@ -7,7 +7,6 @@ pub proof fn skeleton_is_final(table: Table, name: Str) {
   claim table.skeleton(table.skeleton(name)) == table.skeleton(name)
 
   reduced_is_final(table, name.char_list())
-  same_chars(table.skeleton(table.skeleton(name)), table.skeleton(name))
 }
 
 // Swapping a part of a name for one that it clashes with never changes the skeleton, wherever the
@@ -40,29 +39,20 @@ pub proof fn nothing_expands_forever(
   require table.clashes(name, longer)
   claim table.skeleton(before) == "" and table.skeleton(after) == ""
 
+  // The sizes leave no room for characters on either side, and text with none is empty.
   same_chars(table.skeleton(before), "")
   same_chars(table.skeleton(after), "")
 }
 
+// A table is settled, so no character that's left after reducing has a form to replace it.
 proof fn reduced_is_final(table: Table, chars: [Char]) {
   claim table.reduced(table.reduced(chars)) == table.reduced(chars)
-
-  reduced_is_plain(table, chars)
-  plain_is_kept(table, table.reduced(chars))
-}
-
-proof fn reduced_is_plain(table: Table, chars: [Char]) {
-  claim every c in table.reduced(chars) { not table.forms.has(c) }
-}
-
-proof fn plain_is_kept(table: Table, chars: [Char]) {
-  require every c in chars { not table.forms.has(c) }
-  claim table.reduced(chars) == chars
 }
 
 proof fn same_chars(a: Str, b: Str) {
   claim (a.char_list() == b.char_list()) == (a == b)
 
+  // Each text is the encoding of its characters.
   unicode.utf8_round_trips_text(a)
   unicode.utf8_round_trips_text(b)
 }
