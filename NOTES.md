@@ -12,3 +12,11 @@
 5. A table that would expand forever is refused.
 6. An explanation accounts for all of both names, in order, and the two sides of each piece look alike.
 7. A name in one script, or in a permitted mixture, is never flagged as mixed, and every other name is.
+
+## Other rules
+- A character's skeleton is its longest spelling, written with the lowest code point of each group of look-alikes. Users store skeletons, so changing this choice would break their data.
+- A character that's paired with only invisible ones is invisible too. Longer text that's paired with "" is a conflict, unless all but one of its characters are invisible already.
+- An invisible character is a piece of its own in an explanation, unless it's inside a spelling. A character at the same place in both names is one piece.
+- A mixed name is expected to be in the script or mixture that covers most of its characters. A tie goes to a single script, and then to the first in the name or in the list of mixtures.
+- Ranges of one script may overlap. A mixture may name "Unknown". Scripts' names are compared exactly.
+- Messages write anything but printable ASCII as a code point, such as `<U+0430>`.
