@@ -30,6 +30,21 @@ fn apply(steps: [Substitution], name: Str) -> Text {
   out
 }
 
+fn letters_of(pairs: [Pair]) -> List<Text> {
+  chars = Set.of(pairs.flat_map(pair => (pair.0 + pair.1).char_list()))
+  chars.keys().sorted().map(c => "{c}")
+}
+
+// Solving leaves one letter of each group of look-alikes, and a skeleton has the group's lowest.
+fn model_skeleton(steps: [Substitution], letters: [Text], name: Str) -> Text {
+  var out = ""
+  for c in apply(steps, name).chars {
+    out.add(letters.first_where(letter => apply(steps, letter) == "{c}") else "{c}")
+  }
+
+  out
+}
+
 fn expect_same_as_model(pairs: [Pair], names: [Text]) {
   solution = solve(pairs)
   table = Table.new(pairs) catch _ {
@@ -38,10 +53,9 @@ fn expect_same_as_model(pairs: [Pair], names: [Text]) {
   }
 
   steps = solution else panic("the model refuses a table that was accepted")
+  letters = letters_of(pairs)
   for name in names {
-    // Together, these say that the two agree on which names clash.
-    expect table.clashes(name, apply(steps, name))
-    expect apply(steps, table.skeleton(name)) == apply(steps, name)
+    expect table.skeleton(name) == model_skeleton(steps, letters, name)
   }
 }
 
