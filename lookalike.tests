@@ -88,3 +88,8 @@ test "the caller chooses how far a character may expand" {
   expect Table.new(doubling_pairs(12), max_expansion: 4_096).skeleton("A") == "M".repeat(4_096)
   expect Table.new(doubling_pairs(12), max_expansion: 4_095) fails :too_long('A', 4_095)
 }
+
+test "a limit of 0 leaves room for invisible characters, and for no other replacement" {
+  expect Table.new([("_", ""), ("a", "a")], max_expansion: 0).skeleton("a_") == "a"
+  expect Table.new([("a", "b")], max_expansion: 0) fails :too_long('b', 0)
+}

@@ -1,6 +1,6 @@
 // Compares Table with a slow model, which solves the pairs like equations by substitution. Each of
 // its steps is a swap that the pairs allow, so it can't make two names clash without a reason.
-import lookalike { Pair, Table }
+import lookalike { Pair, Table, TableError }
 
 // Replaces a character with text, wherever it appears.
 type Substitution { from: Text, to: Text }
@@ -45,15 +45,97 @@ fn model_skeleton(steps: [Substitution], letters: [Text], name: Str) -> Text {
   out
 }
 
-fn expect_same_as_model(pairs: [Pair], names: [Text]) {
+// Deletes the invisible characters, and gives each pair both ways round.
+fn visible_links(take pairs: List<Pair>) -> List<Pair> {
+  while next_substitution(pairs) is some(step) and step.to == "" {
+    pairs = pairs.map(pair => (apply([step], pair.0), apply([step], pair.1)))
+  }
+
+  pairs.flat_map(pair => [pair, (pair.1, pair.0)])
+}
+
+// Every text that a character is paired with, directly or through other single characters.
+fn spellings(links: [Pair], c: Char) -> List<Text> {
+  var found: List<Text> = ["{c}"]
+  while links.first_where(link => {
+    link.0.char_count() == 1 and found.has(link.0) and not found.has(link.1)
+  }) is some(link) {
+    found.push(link.1)
+  }
+
+  found
+}
+
+// Whether spelling a character out, again and again, leads to one that was already being spelled.
+fn is_endless(links: [Pair], c: Char, outer: [Char]) -> Bool {
+  outer.has(c) or spellings(links, c).any(text => {
+    text.char_count() > 1 and text.char_list().any(part => is_endless(links, part, outer + [c]))
+  })
+}
+
+// The most characters that one can be spelled out to, if it isn't endless.
+fn longest_expansion(links: [Pair], c: Char) -> Int {
+  longer = spellings(links, c).filter(text => text.char_count() > 1)
+  longer.map(text => text.char_list().sum(part => longest_expansion(links, part))).max() else 1
+}
+
+fn expect_real_cycle(links: [Pair], cycle: [Char]) {
+  var grows = false
+  for at, c in cycle {
+    with_next = spellings(links, c).filter(text => text.contains("{cycle[(at + 1) % cycle.size]}"))
+    expect not with_next.is_empty()
+    if with_next.any(text => text.char_count() > 1) { grows = true }
+  }
+
+  expect grows and Set.of(cycle).size == cycle.size
+}
+
+// Dropping each pair that's blamed leaves a sound table, which none of them could be put back into.
+fn expect_conflicts_at_fault(pairs: [Pair]) {
+  var kept = copy pairs, blamed = List<Pair>()
+  while conflict_in(kept) is some(pair) {
+    expect kept.has(pair)
+    kept.retain(other => other != pair)
+    blamed.push(pair)
+  }
+
+  expect solve(kept) is not none
+  for pair in blamed { expect solve(kept + [pair]) is none }
+}
+
+fn conflict_in(pairs: [Pair]) -> Pair? {
+  _ = Table.new(pairs) catch :conflict(pair) { return pair }
+  none
+}
+
+fn expect_right_error(pairs: [Pair], max_expansion: Size, error: TableError) {
+  links = visible_links(pairs)
+  has_cycle = links.any(link => link.0.char_list() is [c] and is_endless(links, c, []))
+  expect (error is :expands_forever(_)) == has_cycle
+  match error {
+    :expands_forever(cycle) => expect_real_cycle(links, cycle)
+    :conflict(pair) => {
+      expect conflict_in(pairs) == pair
+      expect_conflicts_at_fault(pairs)
+    }
+    :too_long(c, limit) => expect limit == max_expansion and longest_expansion(links, c) > limit
+  }
+}
+
+fn expect_same_as_model(pairs: [Pair], names: [Text], max_expansion: Size = 1_000) {
+  letters = letters_of(pairs)
   solution = solve(pairs)
-  table = Table.new(pairs) catch _ {
-    expect solution is none
+  is_acceptable = solution is some(steps)
+    and letters.all(letter => apply(steps, letter).char_count() <= max_expansion)
+
+  table = Table.new(pairs, max_expansion) catch error {
+    expect not is_acceptable
+    expect_right_error(pairs, max_expansion, error)
     return
   }
 
-  steps = solution else panic("the model refuses a table that was accepted")
-  letters = letters_of(pairs)
+  expect is_acceptable
+  steps = solution else panic("an acceptable table has a solution")
   for name in names {
     expect table.skeleton(name) == model_skeleton(steps, letters, name)
   }
@@ -105,6 +187,17 @@ test "generated tables agree with the model" (links: List<Link>, name: List<Lett
   pairs = links.map(link => pair_of(link))
   names = Letter.all.map(letter => "{letter.text}") + [word(name)]
   for size in 0..=pairs.size { expect_same_as_model(pairs[..size], names) }
+}
+
+type SmallLimit = Size where 1 <= it <= 6
+
+test "generated tables agree with the model under a small max_expansion" (
+  links: List<Link>,
+  max_expansion: SmallLimit,
+) {
+  pairs = links.map(link => pair_of(link))
+  names = Letter.all.map(letter => "{letter.text}")
+  for size in 0..=pairs.size { expect_same_as_model(pairs[..size], names, max_expansion) }
 }
 
 fn skeletons(pairs: [Pair]) -> List<Text>? {
