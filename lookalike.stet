@@ -10,6 +10,7 @@ must only panic explicitly
 
 import unicode
 import ./settling
+import ./swaps { leads_to }
 
 part explaining, scripts, strays, proofs/skeletons
 
@@ -70,6 +71,7 @@ pub fn Table.new(pairs: [Pair], max_expansion: Size = 1_000) -> Table fails Tabl
     every pair in pairs { result.clashes(pair.0, pair.1) }
   }
 
+  claim if succeeds { result.is_right_for(pairs) }
   claim terminates
 
   table = Table { forms: settling.settle(pairs, max_expansion) }
@@ -111,8 +113,10 @@ fn Table.reduce(self, chars: [Char]) -> List<Char> {
 }
 
 // The characters of the skeleton of a name that has these. It's only for claims.
-pub spec fn Table.reduced(self, chars: [Char]) -> [Char] { chars.flat_map(c => @form_of(c)) }
+pub spec fn Table.reduced(self, chars: [Char]) -> [Char] { settling.reduced(@forms, chars) }
 
-spec fn Table.form_of(self, c: Char) -> List<Char> {
-  if @forms.get(c) is some(form) { form } else { [c] }
+// The pairs lead from each character to its form, and the two sides of each pair clash. So names
+// clash exactly when the pairs lead from one to the other, as `clash_needs_a_chain` shows.
+pub spec fn Table.is_right_for(self, pairs: [Pair]) -> Bool {
+  settling.follows_from(pairs, @forms) and settling.satisfies(pairs, @forms)
 }

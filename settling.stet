@@ -4,9 +4,14 @@
 // of the others is replaced by the leader, and the leader by a longer spelling if the group has
 // one. Following those replacements to their end gives each character's final form. Invisible
 // characters are taken out of the pairs first, and their form is empty.
+//
+// A parameter named `_pairs` is only there for claims, which tie each stage to the user's pairs.
 
 import graph
 import ./lookalike { Pair, TableError }
+import ./swaps { leads_to }
+
+part proofs/settling
 
 // The final form of each character that doesn't stand for itself.
 pub type Forms = Map<Char, List<Char>>
@@ -20,31 +25,49 @@ pub spec fn is_settled(forms: Forms) -> Bool {
   }
 }
 
+pub spec fn reduced(forms: Forms, chars: [Char]) -> [Char] {
+  chars.flat_map(c => form_of(forms, c))
+}
+
+pub spec fn form_of(forms: Forms, c: Char) -> List<Char> {
+  if forms.get(c) is some(form) { form } else { [c] }
+}
+
+// The pairs lead from each character to its form.
+pub spec fn follows_from(pairs: [Pair], forms: Forms) -> Bool {
+  every c: Char {
+    if forms.get(c) is some(form) { leads_to(pairs, [c], form) }
+  }
+}
+
+// The two sides of each pair reduce to the same text.
+pub spec fn satisfies(pairs: [Pair], forms: Forms) -> Bool {
+  every pair in pairs {
+    reduced(forms, pair.0.char_list()) == reduced(forms, pair.1.char_list())
+  }
+}
+
 type Sides { shorter: List<Char>, longer: List<Char> }
 
 // One step toward a character's final form.
 type Replacement { from: Char, to: List<Char> }
 
+// The one step that's taken from each character that has any.
+type Steps = Map<Char, List<Char>>
+
 pub fn settle(pairs: [Pair], max_expansion: Size) -> Forms fails TableError {
-  claim if succeeds { is_settled(result) }
+  claim if succeeds { is_settled(result) and follows_from(pairs, result) }
 
   invisible = invisible_chars(pairs)
-  replacements = replacements_of(pairs.map(pair => visible_sides(pair, invisible)))
-  order = expansion_order(replacements)
-
-  var steps = Map<Char, List<Char>>()
-  for c in invisible { steps[c] = [] }
-
-  // If a character has several spellings, they have to agree in the end, so the first will do.
-  for step in replacements {
-    if not steps.has(step.from) { steps[step.from] = step.to }
-  }
-
-  expand(steps, invisible.keys() + order, max_expansion)
+  replacements = replacements_of(pairs, invisible)
+  order = invisible.keys() + expansion_order(replacements)
+  expand(first_steps(invisible, replacements), order, max_expansion, pairs)
 }
 
 // A character is invisible if it's paired with nothing, or with only invisible characters.
 fn invisible_chars(pairs: [Pair]) -> Set<Char> {
+  claim all_vanish(pairs, result)
+
   // For each character not yet found to be invisible, the pairs to look at again if it is.
   var mentions = Map<Char, Set<Int>>()
   for index, pair in pairs {
@@ -53,11 +76,13 @@ fn invisible_chars(pairs: [Pair]) -> Set<Char> {
 
   var invisible = Set<Char>(), pending = List.filled_by(pairs.size, index => index)
   while pending.pop() is some(index) {
+    invariant all_vanish(pairs, invisible)
     decreases (mentions.size, pending.size)
 
     pair = pairs.get(index) else panic("only the pairs' indexes are pending")
     sides = visible_sides(pair, invisible)
     if sides.shorter is [] and sides.longer is [c] {
+      proof link_follows(pairs, invisible, pair, sides)
       invisible.add(c)
       pending.extend((mentions.swap_remove(c) else panic("c was visible until now")).keys())
     }
@@ -67,6 +92,8 @@ fn invisible_chars(pairs: [Pair]) -> Set<Char> {
 }
 
 fn visible_sides(pair: Pair, invisible: Set<Char>) -> Sides {
+  claim are_sides_of(pair, invisible, result)
+
   var shorter = pair.0.char_list(), longer = pair.1.char_list()
   shorter.retain(c => not invisible.has(c))
   longer.retain(c => not invisible.has(c))
@@ -75,28 +102,72 @@ fn visible_sides(pair: Pair, invisible: Set<Char>) -> Sides {
 }
 
 // A pair with no single character on either side gives no replacement.
-fn replacements_of(pairs: [Sides]) -> List<Replacement> {
-  var groups = graph.UnionFind.new()
-  for pair in pairs {
-    if pair.shorter is [a] and pair.longer is [b] { _ = groups.union(Int(a), Int(b)) }
-  }
+fn replacements_of(pairs: [Pair], invisible: Set<Char>) -> List<Replacement> {
+  proved require all_vanish(pairs, invisible)
+  claim every step in result { leads_to(pairs, [step.from], step.to) }
 
-  var replacements = List<Replacement>()
-  for pair in pairs {
-    [single] = pair.shorter else continue
+  links = pairs.map(pair => visible_sides(pair, invisible))
+  proof links_follow(pairs, invisible, links)
+  var groups = groups_of(links, pairs), replacements = List<Replacement>()
+  for link in links {
+    invariant are_groups_alike(pairs, groups)
+    invariant every step in replacements { leads_to(pairs, [step.from], step.to) }
+
+    [single] = link.shorter else continue
     leader = Char.of(u32(groups.find(Int(single)))) else panic("a group has only characters")
+    proof {
+      swaps.backward(pairs, [single], [leader])
+      swaps.backward(pairs, [single], link.longer)
+      swaps.onward(pairs, [leader], [single], link.longer)
+      swaps.onward(pairs, link.longer, [single], [leader])
+    }
+
     if single != leader {
       replacements.push(Replacement { from: single, to: [leader] })
     }
 
-    if pair.longer is [other] {
+    if link.longer is [other] {
       if other != leader { replacements.push(Replacement { from: other, to: [leader] }) }
     } else {
-      replacements.push(Replacement { from: leader, to: pair.longer })
+      replacements.push(Replacement { from: leader, to: link.longer })
     }
   }
 
   replacements
+}
+
+fn groups_of(links: [Sides], _pairs: [Pair]) -> graph.UnionFind {
+  proved require every link in links { link.follows_from(_pairs) }
+  claim are_groups_alike(_pairs, result)
+
+  var groups = graph.UnionFind.new()
+  prove every c: Char { leads_to(_pairs, [c], [c]) } by { swaps.no_swaps(_pairs, [c]) }
+  for link in links {
+    invariant are_groups_alike(_pairs, groups)
+
+    if link.shorter is [a] and link.longer is [b] {
+      spec before = groups
+      _ = groups.union(Int(a), Int(b))
+      proof union_is_alike(_pairs, before, groups, a, b)
+    }
+  }
+
+  groups
+}
+
+// If a character has several spellings, they have to agree in the end, so the first will do.
+fn first_steps(invisible: Set<Char>, replacements: [Replacement]) -> Steps {
+  claim are_steps_of(invisible, replacements, result)
+
+  var steps = Steps()
+  for c in invisible { steps[c] = [] }
+  for at, step in replacements {
+    invariant are_steps_of(invisible, replacements[..at], steps)
+
+    if not steps.has(step.from) { steps[step.from] = step.to }
+  }
+
+  steps
 }
 
 // Orders the characters so that each comes after all that replace it. A leader is only replaced by
@@ -109,9 +180,10 @@ fn expansion_order(replacements: [Replacement]) -> List<Char> fails TableError {
   }
 }
 
-fn expand(steps: Map<Char, List<Char>>, order: [Char], max_expansion: Size) -> Forms
+fn expand(steps: Steps, order: [Char], max_expansion: Size, _pairs: [Pair]) -> Forms
     fails TableError {
-  claim if succeeds { is_settled(result) }
+  proved require follows_from(_pairs, steps)
+  claim if succeeds { is_settled(result) and follows_from(_pairs, result) }
 
   var forms = Forms()
   for replaced in order {
@@ -121,10 +193,17 @@ fn expand(steps: Map<Char, List<Char>>, order: [Char], max_expansion: Size) -> F
       }
     }
 
+    invariant follows_from(_pairs, forms)
+
     step = steps.get(replaced) else continue
     var form = List<Char>()
-    for c in step {
+    for at, c in step {
       invariant every part in form { not steps.has(part) }
+      invariant leads_to(_pairs, [replaced], form + step[at..])
+
+      proof if forms.get(c) is some(settled) {
+        swaps.inside(_pairs, [replaced], form, [c], settled, step[at + 1..])
+      }
 
       if steps.has(c) {
         form.extend(forms.get(c) else panic("a character's parts are settled before it is"))

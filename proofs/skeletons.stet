@@ -26,6 +26,17 @@ pub proof fn swap_is_noticed(
   claim table.clashes(name, disguise)
 }
 
+// Two names clash if some chain of swaps leads from one to the other, and not otherwise.
+pub proof fn clash_needs_a_chain(pairs: [Pair], max_expansion: Size, left: Str, right: Str) {
+  claim if Table.new(pairs, max_expansion) returns table {
+    table.clashes(left, right) == leads_to(pairs, left.char_list(), right.char_list())
+  }
+
+  if Table.new(pairs, max_expansion) returns table {
+    settling.clash_is_chain(pairs, table.forms, left.char_list(), right.char_list())
+  }
+}
+
 // Swaps can't lead from a name to one that has it inside, unless all that's added is invisible. If
 // they could, they could be repeated forever, so no table with such pairs can have been accepted.
 pub proof fn nothing_expands_forever(

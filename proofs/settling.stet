@@ -1,0 +1,150 @@
+// What holds at each stage of settling, and the lemmas that lead from one stage to the next.
+
+part of settling
+
+pub proof fn clash_is_chain(pairs: [Pair], forms: Forms, left: [Char], right: [Char]) {
+  require follows_from(pairs, forms), satisfies(pairs, forms)
+  claim (reduced(forms, left) == reduced(forms, right)) == leads_to(pairs, left, right)
+
+  if leads_to(pairs, left, right) { swaps.keeps_form(pairs, left, right, c => form_of(forms, c)) }
+  if reduced(forms, left) == reduced(forms, right) {
+    leads_to_reduced(pairs, forms, left)
+    leads_to_reduced(pairs, forms, right)
+    swaps.backward(pairs, right, reduced(forms, right))
+    swaps.onward(pairs, left, reduced(forms, left), right)
+  }
+}
+
+proof fn leads_to_reduced(pairs: [Pair], forms: Forms, text: [Char]) {
+  require follows_from(pairs, forms)
+  claim leads_to(pairs, text, reduced(forms, text))
+
+  prove every c in text { leads_to(pairs, [c], form_of(forms, c)) } by {
+    swaps.no_swaps(pairs, [c])
+  }
+
+  swaps.each_in_turn(pairs, text, c => form_of(forms, c))
+}
+
+// ### Invisible characters
+
+spec fn all_vanish(pairs: [Pair], invisible: Set<Char>) -> Bool {
+  every c: Char {
+    if invisible.has(c) { leads_to(pairs, [c], []) }
+  }
+}
+
+spec fn without(invisible: Set<Char>, text: [Char]) -> [Char] {
+  text.filter(c => not invisible.has(c))
+}
+
+spec fn are_sides_of(pair: Pair, invisible: Set<Char>, sides: Sides) -> Bool {
+  left = without(invisible, pair.0.char_list())
+  right = without(invisible, pair.1.char_list())
+  sides.shorter.size <= sides.longer.size
+    and ((sides.shorter == left and sides.longer == right)
+      or (sides.shorter == right and sides.longer == left))
+}
+
+spec fn Sides.follows_from(self, pairs: [Pair]) -> Bool {
+  leads_to(pairs, @shorter, @longer) and leads_to(pairs, @longer, @shorter)
+}
+
+proof fn links_follow(pairs: [Pair], invisible: Set<Char>, links: [Sides]) {
+  require all_vanish(pairs, invisible), links.size == pairs.size
+  require every at, link in links { are_sides_of(pairs[at], invisible, link) }
+  claim every at, link in links { link.follows_from(pairs) } by {
+    link_follows(pairs, invisible, pairs[at], link)
+  }
+}
+
+proof fn link_follows(pairs: [Pair], invisible: Set<Char>, pair: Pair, sides: Sides) {
+  require all_vanish(pairs, invisible), pairs.has(pair), are_sides_of(pair, invisible, sides)
+  claim sides.follows_from(pairs)
+
+  left = pair.0.char_list()
+  right = pair.1.char_list()
+  leads_to_visible(pairs, invisible, left)
+  leads_to_visible(pairs, invisible, right)
+  swaps.one_swap(pairs, left, right)
+  swaps.backward(pairs, left, without(invisible, left))
+  swaps.onward(pairs, left, right, without(invisible, right))
+  swaps.onward(pairs, without(invisible, left), left, without(invisible, right))
+  swaps.backward(pairs, without(invisible, left), without(invisible, right))
+}
+
+proof fn leads_to_visible(pairs: [Pair], invisible: Set<Char>, text: [Char]) {
+  require all_vanish(pairs, invisible)
+  claim leads_to(pairs, text, without(invisible, text))
+
+  swaps.no_swaps(pairs, text)
+  if text.last() is some(c) {
+    rest = text[..text.size - 1]
+    leads_to_visible(pairs, invisible, rest)
+    swaps.inside(pairs, text, [], rest, without(invisible, rest), [c])
+    if invisible.has(c) {
+      swaps.inside(pairs, text, without(invisible, rest), [c], [], [])
+    }
+  }
+}
+
+// ### Groups and steps
+
+spec fn are_groups_alike(pairs: [Pair], groups: graph.UnionFind) -> Bool {
+  every a: Char {
+    every b: Char {
+      if groups.smallest_in_set(Int(a)) == groups.smallest_in_set(Int(b)) {
+        leads_to(pairs, [a], [b])
+      }
+    }
+  }
+}
+
+proof fn union_is_alike(
+  pairs: [Pair],
+  before: graph.UnionFind,
+  after: graph.UnionFind,
+  a: Char,
+  b: Char,
+) {
+  require are_groups_alike(pairs, before), leads_to(pairs, [a], [b])
+  require every c: Char {
+    root = before.smallest_in_set(Int(c))
+    root_a = before.smallest_in_set(Int(a))
+    root_b = before.smallest_in_set(Int(b))
+    after.smallest_in_set(Int(c))
+      == if root == root_a or root == root_b { min(root_a, root_b) } else { root }
+  }
+
+  claim are_groups_alike(pairs, after)
+
+  prove every c: Char {
+    every d: Char {
+      if after.smallest_in_set(Int(c)) == after.smallest_in_set(Int(d)) {
+        leads_to(pairs, [c], [d])
+      }
+    }
+  } by {
+    if before.smallest_in_set(Int(c)) != before.smallest_in_set(Int(d)) {
+      if before.smallest_in_set(Int(c)) == before.smallest_in_set(Int(a)) {
+        swaps.onward(pairs, [c], [a], [b])
+        swaps.onward(pairs, [c], [b], [d])
+      } else {
+        swaps.backward(pairs, [a], [b])
+        swaps.onward(pairs, [c], [b], [a])
+        swaps.onward(pairs, [c], [a], [d])
+      }
+    }
+  }
+}
+
+// An invisible character's step is to nothing, and another's is any one of its replacements.
+spec fn are_steps_of(invisible: Set<Char>, replacements: [Replacement], steps: Steps) -> Bool {
+  (every step in replacements { steps.has(step.from) }) and every c: Char {
+    if invisible.has(c) {
+      steps.get(c) is some(to) and to == []
+    } else if steps.get(c) is some(to) {
+      any step in replacements { step.from == c and step.to == to }
+    }
+  }
+}

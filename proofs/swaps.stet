@@ -1,0 +1,163 @@
+// How chains of swaps are made, reversed and joined.
+
+part of swaps
+
+pub proof fn no_swaps(pairs: [Pair], text: [Char]) {
+  claim leads_to(pairs, text, text)
+
+  chain_leads(pairs, Chain { swaps: [] }, text, text)
+}
+
+pub proof fn one_swap(pairs: [Pair], from: [Char], to: [Char]) {
+  require are_paired(pairs, from, to)
+  claim leads_to(pairs, from, to)
+
+  no_swaps(pairs, from)
+  one_more(pairs, from, Swap { before: [], part: from, swapped: to, after: [] })
+}
+
+pub proof fn onward(pairs: [Pair], from: [Char], middle: [Char], to: [Char]) {
+  require leads_to(pairs, from, middle), leads_to(pairs, middle, to)
+  claim leads_to(pairs, from, to)
+
+  inside(pairs, from, [], middle, to, [])
+}
+
+// A chain can go on by swapping any part for one that it leads to.
+pub proof fn inside(
+  pairs: [Pair],
+  from: [Char],
+  before: [Char],
+  part: [Char],
+  swapped: [Char],
+  after: [Char],
+) {
+  require leads_to(pairs, from, before + part + after), leads_to(pairs, part, swapped)
+  claim leads_to(pairs, from, before + swapped + after)
+
+  prove every chain: Chain {
+    if is_chain(pairs, chain.swaps, part, swapped) {
+      leads_to(pairs, from, before + swapped + after)
+    }
+  } by {
+    chain_inside(pairs, chain.swaps, from, before, part, swapped, after)
+  }
+}
+
+pub proof fn backward(pairs: [Pair], from: [Char], to: [Char]) {
+  require leads_to(pairs, from, to)
+  claim leads_to(pairs, to, from)
+
+  prove every chain: Chain {
+    if is_chain(pairs, chain.swaps, from, to) { leads_to(pairs, to, from) }
+  } by {
+    chain_backward(pairs, chain.swaps, from, to)
+  }
+}
+
+// If each character leads to its form, so does a whole text.
+pub proof fn each_in_turn(pairs: [Pair], text: [Char], form_of: fn(Char) -> List<Char>) {
+  require every c in text { leads_to(pairs, [c], form_of(c)) }
+  claim leads_to(pairs, text, text.flat_map(form_of))
+
+  no_swaps(pairs, text)
+  if text.last() is some(c) {
+    rest = text[..text.size - 1]
+    each_in_turn(pairs, rest, form_of)
+    inside(pairs, text, [], rest, rest.flat_map(form_of), [c])
+    inside(pairs, text, rest.flat_map(form_of), [c], form_of(c), [])
+  }
+}
+
+// If no one pair can be told apart by its characters' forms, nor can the two ends of a chain.
+pub proof fn keeps_form(pairs: [Pair], from: [Char], to: [Char], form_of: fn(Char) -> List<Char>) {
+  require every pair in pairs {
+    pair.0.char_list().flat_map(form_of) == pair.1.char_list().flat_map(form_of)
+  }
+
+  require leads_to(pairs, from, to)
+  claim from.flat_map(form_of) == to.flat_map(form_of)
+
+  prove every chain: Chain {
+    if is_chain(pairs, chain.swaps, from, to) { from.flat_map(form_of) == to.flat_map(form_of) }
+  } by {
+    chain_keeps_form(pairs, chain.swaps, from, to, form_of)
+  }
+}
+
+proof fn chain_leads(pairs: [Pair], chain: Chain, from: [Char], to: [Char]) {
+  require is_chain(pairs, chain.swaps, from, to)
+  claim leads_to(pairs, from, to)
+}
+
+proof fn one_more(pairs: [Pair], from: [Char], swap: Swap) {
+  require leads_to(pairs, from, swap.before + swap.part + swap.after)
+  require are_paired(pairs, swap.part, swap.swapped)
+  claim leads_to(pairs, from, swap.before + swap.swapped + swap.after)
+
+  to = swap.before + swap.swapped + swap.after
+  prove every chain: Chain {
+    if is_chain(pairs, chain.swaps, from, swap.before + swap.part + swap.after) {
+      leads_to(pairs, from, to)
+    }
+  } by {
+    chain_leads(pairs, Chain { swaps: chain.swaps + [swap] }, from, to)
+  }
+}
+
+proof fn chain_inside(
+  pairs: [Pair],
+  swaps: [Swap],
+  from: [Char],
+  before: [Char],
+  part: [Char],
+  swapped: [Char],
+  after: [Char],
+) {
+  require leads_to(pairs, from, before + part + after), is_chain(pairs, swaps, part, swapped)
+  claim leads_to(pairs, from, before + swapped + after)
+
+  if swaps.last() is some(last) {
+    middle = last.before + last.part + last.after
+    chain_inside(pairs, swaps[..swaps.size - 1], from, before, part, middle, after)
+    one_more(pairs, from, Swap { ..last, before: before + last.before, after: last.after + after })
+  }
+}
+
+proof fn chain_backward(pairs: [Pair], swaps: [Swap], from: [Char], to: [Char]) {
+  require is_chain(pairs, swaps, from, to)
+  claim leads_to(pairs, to, from)
+
+  no_swaps(pairs, to)
+  if swaps.last() is some(last) {
+    middle = last.before + last.part + last.after
+    one_more(pairs, to, Swap { ..last, part: last.swapped, swapped: last.part })
+    chain_backward(pairs, swaps[..swaps.size - 1], from, middle)
+    onward(pairs, to, middle, from)
+  }
+}
+
+proof fn chain_keeps_form(
+  pairs: [Pair],
+  swaps: [Swap],
+  from: [Char],
+  to: [Char],
+  form_of: fn(Char) -> List<Char>,
+) {
+  require every pair in pairs {
+    pair.0.char_list().flat_map(form_of) == pair.1.char_list().flat_map(form_of)
+  }
+
+  require is_chain(pairs, swaps, from, to)
+  claim from.flat_map(form_of) == to.flat_map(form_of)
+
+  if swaps.last() is some(last) {
+    chain_keeps_form(
+      pairs,
+      swaps[..swaps.size - 1],
+      from,
+      last.before + last.part + last.after,
+      form_of,
+    )
+  }
+}

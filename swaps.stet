@@ -1,0 +1,31 @@
+// Says what a list of pairs means, without any of the code that settles it. The claims on a table
+// are stated in these terms. None of this is compiled.
+
+import ./lookalike { Pair }
+
+part proofs/swaps
+
+// In the text `before + part + after`, `part` is replaced by `swapped`.
+pub spec data Swap { before: List<Char>, part: List<Char>, swapped: List<Char>, after: List<Char> }
+
+pub spec data Chain { swaps: List<Swap> }
+
+// Some chain of swaps, each of one side of a pair for the other, turns one text into the other.
+pub spec fn leads_to(pairs: [Pair], from: [Char], to: [Char]) -> Bool {
+  opaque
+  any chain: Chain { is_chain(pairs, chain.swaps, from, to) }
+}
+
+spec fn is_chain(pairs: [Pair], swaps: [Swap], from: [Char], to: [Char]) -> Bool {
+  last = swaps.last() else return from == to
+  is_chain(pairs, swaps[..swaps.size - 1], from, last.before + last.part + last.after)
+    and are_paired(pairs, last.part, last.swapped)
+    and to == last.before + last.swapped + last.after
+}
+
+pub spec fn are_paired(pairs: [Pair], one: [Char], other: [Char]) -> Bool {
+  any pair in pairs {
+    (pair.0.char_list() == one and pair.1.char_list() == other)
+      or (pair.1.char_list() == one and pair.0.char_list() == other)
+  }
+}
