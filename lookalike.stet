@@ -60,7 +60,7 @@ fn spelled_out(text: Str) -> Text {
 
 // Look-alike pairs, settled into one mapping from each character to its final form.
 pub type Table { forms: settling.Forms }
-  claim settling.is_settled(@forms)
+  claim settling.is_settled(@forms) and settling.is_lowest(@forms)
 
 // Settles the pairs, whose order makes no difference to any skeleton.
 //
@@ -71,7 +71,10 @@ pub fn Table.new(pairs: [Pair], max_expansion: Size = 1_000) -> Table fails Tabl
     every pair in pairs { result.clashes(pair.0, pair.1) }
   }
 
-  claim if succeeds { result.is_right_for(pairs) }
+  claim if succeeds {
+    result.is_right_for(pairs) and result.is_within(max_expansion)
+  }
+
   claim terminates
 
   table = Table { forms: settling.settle(pairs, max_expansion) }
@@ -119,4 +122,9 @@ pub spec fn Table.reduced(self, chars: [Char]) -> [Char] { settling.reduced(@for
 // clash exactly when the pairs lead from one to the other, as `clash_needs_a_chain` shows.
 pub spec fn Table.is_right_for(self, pairs: [Pair]) -> Bool {
   settling.follows_from(pairs, @forms) and settling.satisfies(pairs, @forms)
+}
+
+// Each character stands for itself, or for no more than this many.
+pub spec fn Table.is_within(self, max_expansion: Int) -> Bool {
+  every c: Char { @reduced([c]) == [c] or @reduced([c]).size <= max_expansion }
 }

@@ -25,6 +25,19 @@ pub spec fn is_settled(forms: Forms) -> Bool {
   }
 }
 
+// A character that's replaced by just one is replaced by a lower one.
+pub spec fn is_lowest(forms: Forms) -> Bool {
+  every c: Char {
+    if forms.get(c) is some([single]) { single < c }
+  }
+}
+
+pub spec fn is_within(forms: Forms, max_expansion: Int) -> Bool {
+  every c: Char {
+    if forms.get(c) is some(form) { form.size <= max_expansion }
+  }
+}
+
 pub spec fn reduced(forms: Forms, chars: [Char]) -> [Char] {
   chars.flat_map(c => form_of(forms, c))
 }
@@ -57,6 +70,7 @@ type Steps = Map<Char, List<Char>>
 
 pub fn settle(pairs: [Pair], max_expansion: Size) -> Forms fails TableError {
   claim if succeeds { is_settled(result) and follows_from(pairs, result) }
+  claim if succeeds { is_lowest(result) and is_within(result, max_expansion) }
 
   invisible = invisible_chars(pairs)
   replacements = replacements_of(pairs, invisible)
@@ -104,14 +118,14 @@ fn visible_sides(pair: Pair, invisible: Set<Char>) -> Sides {
 // A pair with no single character on either side gives no replacement.
 fn replacements_of(pairs: [Pair], invisible: Set<Char>) -> List<Replacement> {
   proved require all_vanish(pairs, invisible)
-  claim every step in result { leads_to(pairs, [step.from], step.to) }
+  claim every step in result { step.is_sound(pairs, invisible) }
 
   links = pairs.map(pair => visible_sides(pair, invisible))
   proof links_follow(pairs, invisible, links)
   var groups = groups_of(links, pairs), replacements = List<Replacement>()
   for link in links {
-    invariant are_groups_alike(pairs, groups)
-    invariant every step in replacements { leads_to(pairs, [step.from], step.to) }
+    invariant are_groups_alike(pairs, groups) and are_groups_of(links, groups)
+    invariant every step in replacements { step.is_sound(pairs, invisible) }
 
     [single] = link.shorter else continue
     leader = Char.of(u32(groups.find(Int(single)))) else panic("a group has only characters")
@@ -138,12 +152,12 @@ fn replacements_of(pairs: [Pair], invisible: Set<Char>) -> List<Replacement> {
 
 fn groups_of(links: [Sides], _pairs: [Pair]) -> graph.UnionFind {
   proved require every link in links { link.follows_from(_pairs) }
-  claim are_groups_alike(_pairs, result)
+  claim are_groups_alike(_pairs, result) and are_groups_of(links, result)
 
   var groups = graph.UnionFind.new()
   prove every c: Char { leads_to(_pairs, [c], [c]) } by { swaps.no_swaps(_pairs, [c]) }
-  for link in links {
-    invariant are_groups_alike(_pairs, groups)
+  for at, link in links {
+    invariant are_groups_alike(_pairs, groups) and are_groups_of(links[..at], groups)
 
     if link.shorter is [a] and link.longer is [b] {
       spec before = groups
@@ -182,24 +196,28 @@ fn expansion_order(replacements: [Replacement]) -> List<Char> fails TableError {
 
 fn expand(steps: Steps, order: [Char], max_expansion: Size, _pairs: [Pair]) -> Forms
     fails TableError {
-  proved require follows_from(_pairs, steps)
+  proved require follows_from(_pairs, steps) and is_lowest(steps) and has_visible_parts(steps)
   claim if succeeds { is_settled(result) and follows_from(_pairs, result) }
+  claim if succeeds { is_lowest(result) and is_within(result, max_expansion) }
 
   var forms = Forms()
   for replaced in order {
     invariant every c: Char {
       if forms.get(c) is some(form) {
-        steps.has(c) and every part in form { not steps.has(part) }
+        steps.get(c) is some(step)
+          and step.size <= form.size
+          and every part in form { not steps.has(part) }
       }
     }
 
-    invariant follows_from(_pairs, forms)
+    invariant follows_from(_pairs, forms) and is_lowest(forms) and is_within(forms, max_expansion)
 
     step = steps.get(replaced) else continue
     var form = List<Char>()
     for at, c in step {
       invariant every part in form { not steps.has(part) }
       invariant leads_to(_pairs, [replaced], form + step[at..])
+      invariant at <= form.size <= max_expansion and if form is [single] { single <= step[0] }
 
       proof if forms.get(c) is some(settled) {
         swaps.inside(_pairs, [replaced], form, [c], settled, step[at + 1..])

@@ -100,6 +100,21 @@ spec fn are_groups_alike(pairs: [Pair], groups: graph.UnionFind) -> Bool {
   }
 }
 
+// Characters that are linked share a group, and one that's in no link is alone.
+spec fn are_groups_of(links: [Sides], groups: graph.UnionFind) -> Bool {
+  (every link in links {
+    if link.shorter is [a] and link.longer is [b] {
+      groups.smallest_in_set(Int(a)) == groups.smallest_in_set(Int(b))
+    }
+  })
+    and every c: Char {
+      groups.smallest_in_set(Int(c)) == Int(c) or any link in links {
+        (link.shorter is [a] and Int(a) == groups.smallest_in_set(Int(c)))
+          or (link.longer is [b] and Int(b) == groups.smallest_in_set(Int(c)))
+      }
+    }
+}
+
 proof fn union_is_alike(
   pairs: [Pair],
   before: graph.UnionFind,
@@ -134,6 +149,23 @@ proof fn union_is_alike(
         swaps.onward(pairs, [c], [b], [a])
         swaps.onward(pairs, [c], [a], [d])
       }
+    }
+  }
+}
+
+// The pairs allow the step, it's between visible characters, and it makes the text longer or lower.
+spec fn Replacement.is_sound(self, pairs: [Pair], invisible: Set<Char>) -> Bool {
+  leads_to(pairs, [@from], @to)
+    and not invisible.has(@from)
+    and (every part in @to { not invisible.has(part) })
+    and (@to.size > 1 or (@to is [single] and single < @from))
+}
+
+// No step has a character whose own step is to nothing.
+spec fn has_visible_parts(steps: Steps) -> Bool {
+  every c: Char {
+    if steps.get(c) is some(step) {
+      every part in step { steps.get(part) is not some([]) }
     }
   }
 }

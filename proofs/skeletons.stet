@@ -37,6 +37,22 @@ pub proof fn clash_needs_a_chain(pairs: [Pair], max_expansion: Size, left: Str, 
   }
 }
 
+// Of all the spellings of a name that have no invisible characters, its skeleton is the longest. Of
+// those that are as long, it has the lowest code point at each place. Only one text can be both.
+pub proof fn skeleton_is_longest_and_lowest(table: Table, name: Str, spelling: Str) {
+  require table.clashes(name, spelling)
+  require every c in spelling.char_list() { table.reduced([c]) != [] }
+  claim is_no_worse(table.skeleton(name).char_list(), spelling.char_list())
+  claim every c in table.skeleton(name).char_list() { table.reduced([c]) == [c] }
+
+  reduced_is_no_worse(table, spelling.char_list())
+}
+
+pub spec fn is_no_worse(skeleton: [Char], spelling: [Char]) -> Bool {
+  skeleton.size > spelling.size
+    or (skeleton.size == spelling.size and every at, c in skeleton { c <= spelling[at] })
+}
+
 // Swaps can't lead from a name to one that has it inside, unless all that's added is invisible. If
 // they could, they could be repeated forever, so no table with such pairs can have been accepted.
 pub proof fn nothing_expands_forever(
@@ -58,6 +74,13 @@ pub proof fn nothing_expands_forever(
 // A table is settled, so no character that's left after reducing has a form to replace it.
 proof fn reduced_is_final(table: Table, chars: [Char]) {
   claim table.reduced(table.reduced(chars)) == table.reduced(chars)
+}
+
+proof fn reduced_is_no_worse(table: Table, chars: [Char]) {
+  require every c in chars { table.reduced([c]) != [] }
+  claim is_no_worse(table.reduced(chars), chars)
+
+  if chars.size > 0 { reduced_is_no_worse(table, chars[..chars.size - 1]) }
 }
 
 proof fn same_chars(a: Str, b: Str) {
