@@ -9,7 +9,7 @@
 
 import graph
 import ./lookalike { Pair, TableError }
-import ./swaps { leads_to }
+import ./swaps { chars_of, is_invisible, leads_to }
 
 part proofs/settling
 
@@ -60,6 +60,8 @@ pub spec fn satisfies(pairs: [Pair], forms: Forms) -> Bool {
   }
 }
 
+type Mentions = Map<Char, Set<Int>>
+
 type Sides { shorter: List<Char>, longer: List<Char> }
 
 // One step toward a character's final form.
@@ -80,29 +82,48 @@ pub fn settle(pairs: [Pair], max_expansion: Size) -> Forms fails TableError {
 
 // A character is invisible if it's paired with nothing, or with only invisible characters.
 fn invisible_chars(pairs: [Pair]) -> Set<Char> {
-  claim all_vanish(pairs, result)
+  claim all_vanish(pairs, result) and are_the_invisible(pairs, result)
 
   // For each character not yet found to be invisible, the pairs to look at again if it is.
-  var mentions = Map<Char, Set<Int>>()
-  for index, pair in pairs {
-    for c in (pair.0 + pair.1).chars { _ = mentions.get_or_insert(c, Set()).add(index) }
-  }
-
+  var mentions = mentions_in(pairs)
   var invisible = Set<Char>(), pending = List.filled_by(pairs.size, index => index)
   while pending.pop() is some(index) {
-    invariant all_vanish(pairs, invisible)
+    invariant all_vanish(pairs, invisible) and are_invisible(pairs, invisible)
+    invariant are_mentions(pairs, mentions, invisible) and are_pending(pairs, pending, invisible)
     decreases (mentions.size, pending.size)
 
     pair = pairs.get(index) else panic("only the pairs' indexes are pending")
     sides = visible_sides(pair, invisible)
+    proof sides_have_all_visible(pair, invisible, sides)
     if sides.shorter is [] and sides.longer is [c] {
-      proof link_follows(pairs, invisible, pair, sides)
+      proof last_one_is_invisible(pairs, invisible, pair, sides, c)
+      spec before = invisible
       invisible.add(c)
+      proof only_mentions_change(pairs, before, invisible, c)
       pending.extend((mentions.swap_remove(c) else panic("c was visible until now")).keys())
     }
   }
 
   invisible
+}
+
+// The indexes of the pairs that each character is in.
+fn mentions_in(pairs: [Pair]) -> Mentions {
+  claim every at, pair in pairs { is_mentioned(chars_of(pair), at, result) }
+
+  var mentions = Mentions()
+  for index, pair in pairs {
+    invariant every at in 0..index { is_mentioned(chars_of(pairs[at]), at, mentions) }
+
+    for done, c in pair.0.char_list() + pair.1.char_list() {
+      invariant every at in 0..index { is_mentioned(chars_of(pairs[at]), at, mentions) }
+      invariant is_mentioned(chars_of(pair)[..done], index, mentions)
+
+      _ = mentions.get_or_insert(c, Set()).add(index)
+    }
+  }
+
+  mentions
 }
 
 fn visible_sides(pair: Pair, invisible: Set<Char>) -> Sides {

@@ -29,3 +29,23 @@ pub spec fn are_paired(pairs: [Pair], one: [Char], other: [Char]) -> Bool {
       or (pair.1.char_list() == one and pair.0.char_list() == other)
   }
 }
+
+// A character is invisible if it's the only one in a pair, apart from others that are invisible.
+// That has to start somewhere, so it's invisible only if every set that obeys this rule has it.
+pub spec fn is_invisible(pairs: [Pair], c: Char) -> Bool {
+  opaque
+  every chars: Set<Char> {
+    if leaves_none_alone(pairs, chars) { chars.has(c) }
+  }
+}
+
+pub spec fn leaves_none_alone(pairs: [Pair], chars: Set<Char>) -> Bool {
+  every pair in pairs { count_outside(chars, pair) != 1 }
+}
+
+pub spec fn count_outside(chars: Set<Char>, pair: Pair) -> Int {
+  opaque
+  chars_of(pair).count(c => not chars.has(c))
+}
+
+pub spec fn chars_of(pair: Pair) -> [Char] { pair.0.char_list() + pair.1.char_list() }

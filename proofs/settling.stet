@@ -34,6 +34,76 @@ spec fn all_vanish(pairs: [Pair], invisible: Set<Char>) -> Bool {
   }
 }
 
+spec fn are_invisible(pairs: [Pair], chars: Set<Char>) -> Bool {
+  every c: Char {
+    if chars.has(c) { is_invisible(pairs, c) }
+  }
+}
+
+spec fn are_the_invisible(pairs: [Pair], chars: Set<Char>) -> Bool {
+  swaps.leaves_none_alone(pairs, chars) and every c: Char { chars.has(c) == is_invisible(pairs, c) }
+}
+
+spec fn is_mentioned(chars: [Char], index: Int, mentions: Mentions) -> Bool {
+  every c in chars { mentions.get(c) is some(indexes) and indexes.has(index) }
+}
+
+spec fn are_mentions(pairs: [Pair], mentions: Mentions, invisible: Set<Char>) -> Bool {
+  every at, pair in pairs {
+    every c in chars_of(pair) {
+      invisible.has(c) or (mentions.get(c) is some(indexes) and indexes.has(at))
+    }
+  }
+}
+
+// Each pair that would make another character invisible is still to be looked at.
+spec fn are_pending(pairs: [Pair], pending: [Int], invisible: Set<Char>) -> Bool {
+  every at, pair in pairs { pending.has(at) or swaps.count_outside(invisible, pair) != 1 }
+}
+
+proof fn sides_have_all_visible(pair: Pair, invisible: Set<Char>, sides: Sides) {
+  require are_sides_of(pair, invisible, sides)
+  claim swaps.count_outside(invisible, pair) == sides.shorter.size + sides.longer.size
+}
+
+proof fn only_mentions_change(pairs: [Pair], before: Set<Char>, after: Set<Char>, c: Char) {
+  require every other: Char { other == c or after.has(other) == before.has(other) }
+  claim every pair in pairs {
+    chars_of(pair).has(c) or swaps.count_outside(after, pair) == swaps.count_outside(before, pair)
+  }
+}
+
+proof fn last_one_is_invisible(
+  pairs: [Pair],
+  invisible: Set<Char>,
+  pair: Pair,
+  sides: Sides,
+  c: Char,
+) {
+  require are_invisible(pairs, invisible), all_vanish(pairs, invisible)
+  require pairs.has(pair),
+    are_sides_of(pair, invisible, sides),
+    sides.shorter == [],
+    sides.longer == [c]
+  claim is_invisible(pairs, c) and leads_to(pairs, [c], [])
+  claim chars_of(pair).has(c) and not invisible.has(c)
+
+  link_follows(pairs, invisible, pair, sides)
+  chars = chars_of(pair)
+  prove without(invisible, chars) == [c]
+  prove every closed: Set<Char> {
+    if swaps.leaves_none_alone(pairs, closed) { closed.has(c) }
+  } by {
+    prove every each in chars {
+      if invisible.has(each) { closed.has(each) }
+    }
+
+    if not closed.has(c) {
+      count_same(chars, each => not closed.has(each), each => not invisible.has(each))
+    }
+  }
+}
+
 spec fn without(invisible: Set<Char>, text: [Char]) -> [Char] {
   text.filter(c => not invisible.has(c))
 }
