@@ -75,6 +75,14 @@ pub fn Table.new(pairs: [Pair], max_expansion: Size = 1_000) -> Table fails Tabl
     result.is_right_for(pairs) and result.is_within(max_expansion)
   }
 
+  // A refusal names a real fault.
+  claim if fails :expands_forever(cycle) { swaps.is_endless(pairs, cycle) }
+  claim if fails :too_long(c, limit) {
+    limit == max_expansion and swaps.expands_past(pairs, c, limit)
+  }
+
+  claim if fails :conflict(pair) { pairs.has(pair) }
+
   claim terminates
 
   table = Table { forms: settling.settle(pairs, max_expansion) }

@@ -73,10 +73,16 @@ type Steps = Map<Char, List<Char>>
 pub fn settle(pairs: [Pair], max_expansion: Size) -> Forms fails TableError {
   claim if succeeds { is_settled(result) and follows_from(pairs, result) }
   claim if succeeds { is_lowest(result) and is_within(result, max_expansion) }
+  claim if fails :expands_forever(cycle) { swaps.is_endless(pairs, cycle) }
+  claim if fails :too_long(c, limit) {
+    limit == max_expansion and swaps.expands_past(pairs, c, limit)
+  }
+
+  claim never fails :conflict(_)
 
   invisible = invisible_chars(pairs)
   replacements = replacements_of(pairs, invisible)
-  order = invisible.keys() + expansion_order(replacements)
+  order = invisible.keys() + expansion_order(replacements, pairs)
   expand(first_steps(invisible, replacements), order, max_expansion, pairs)
 }
 
@@ -138,25 +144,19 @@ fn visible_sides(pair: Pair, invisible: Set<Char>) -> Sides {
 
 // A pair with no single character on either side gives no replacement.
 fn replacements_of(pairs: [Pair], invisible: Set<Char>) -> List<Replacement> {
-  proved require all_vanish(pairs, invisible)
-  claim every step in result { step.is_sound(pairs, invisible) }
+  proved require all_vanish(pairs, invisible) and are_the_invisible(pairs, invisible)
+  claim every step in result { step.is_sound(pairs) }
 
   links = pairs.map(pair => visible_sides(pair, invisible))
   proof links_follow(pairs, invisible, links)
   var groups = groups_of(links, pairs), replacements = List<Replacement>()
   for link in links {
     invariant are_groups_alike(pairs, groups) and are_groups_of(links, groups)
-    invariant every step in replacements { step.is_sound(pairs, invisible) }
+    invariant every step in replacements { step.is_sound(pairs) }
 
     [single] = link.shorter else continue
     leader = Char.of(u32(groups.find(Int(single)))) else panic("a group has only characters")
-    proof {
-      swaps.backward(pairs, [single], [leader])
-      swaps.backward(pairs, [single], link.longer)
-      swaps.onward(pairs, [leader], [single], link.longer)
-      swaps.onward(pairs, link.longer, [single], [leader])
-    }
-
+    proof leader_is_alike(pairs, groups, link, single, leader)
     if single != leader {
       replacements.push(Replacement { from: single, to: [leader] })
     }
@@ -207,19 +207,46 @@ fn first_steps(invisible: Set<Char>, replacements: [Replacement]) -> Steps {
 
 // Orders the characters so that each comes after all that replace it. A leader is only replaced by
 // two characters or more, so any cycle makes the text longer on every round.
-fn expansion_order(replacements: [Replacement]) -> List<Char> fails TableError {
+fn expansion_order(replacements: [Replacement], _pairs: [Pair]) -> List<Char> fails TableError {
+  proved require every step in replacements { step.is_sound(_pairs) }
+  claim if fails {
+    fails :expands_forever(cycle) and swaps.is_endless(_pairs, cycle)
+  }
+
   edges = replacements.flat_map(step => step.to.map(c => (step.from, c)))
   match take graph.dependency_order(replacements.map(step => step.from), edges) {
     :sorted(order) => order
-    :cycle(cycle) => fail TableError.expands_forever(cycle)
+    :cycle(cycle) => {
+      // The search for a cycle makes no claims, so its answer is checked.
+      if not is_cycle(edges, cycle) { panic("a cycle follows the edges") }
+      proof cycle_is_endless(_pairs, replacements, cycle)
+      fail TableError.expands_forever(cycle)
+    }
   }
+}
+
+fn is_cycle(edges: [(Char, Char)], cycle: [Char]) -> Bool {
+  claim result
+    == (cycle.size > 0 and every at, c in cycle { edges.has((c, swaps.next_in(cycle, at))) })
+
+  known = Set.of(edges)
+  for at, c in cycle {
+    if not known.has((c, cycle.get(at + 1) else cycle[0])) { return false }
+  }
+
+  not cycle.is_empty()
 }
 
 fn expand(steps: Steps, order: [Char], max_expansion: Size, _pairs: [Pair]) -> Forms
     fails TableError {
-  proved require follows_from(_pairs, steps) and is_lowest(steps) and has_visible_parts(steps)
+  proved require follows_from(_pairs, steps)
+    and is_lowest(steps)
+    and has_visible_parts(_pairs, steps)
   claim if succeeds { is_settled(result) and follows_from(_pairs, result) }
   claim if succeeds { is_lowest(result) and is_within(result, max_expansion) }
+  claim if fails {
+    fails :too_long(c, limit) and limit == max_expansion and swaps.expands_past(_pairs, c, limit)
+  }
 
   var forms = Forms()
   for replaced in order {
@@ -250,7 +277,15 @@ fn expand(steps: Steps, order: [Char], max_expansion: Size, _pairs: [Pair]) -> F
         form.push(c)
       }
 
-      if form.size > max_expansion { fail TableError.too_long(replaced, max_expansion) }
+      if form.size > max_expansion {
+        proof swaps.spelling_is_past(
+          _pairs,
+          replaced,
+          swaps.Spelling { chars: form + step[at + 1..] },
+          max_expansion,
+        )
+        fail TableError.too_long(replaced, max_expansion)
+      }
     }
 
     forms[replaced] = form

@@ -49,3 +49,42 @@ pub spec fn count_outside(chars: Set<Char>, pair: Pair) -> Int {
 }
 
 pub spec fn chars_of(pair: Pair) -> [Char] { pair.0.char_list() + pair.1.char_list() }
+
+pub spec fn are_visible(pairs: [Pair], chars: [Char]) -> Bool {
+  every c in chars { not is_invisible(pairs, c) }
+}
+
+pub spec data Spelling { chars: List<Char> }
+
+// The pairs lead from the character to this text, which has nothing invisible to pad it out.
+pub spec fn is_spelling(pairs: [Pair], c: Char, chars: [Char]) -> Bool {
+  leads_to(pairs, [c], chars) and are_visible(pairs, chars)
+}
+
+pub spec fn expands_past(pairs: [Pair], c: Char, limit: Int) -> Bool {
+  any spelling: Spelling {
+    is_spelling(pairs, c, spelling.chars) and spelling.chars.size > limit
+  }
+}
+
+// Each character has a spelling with the next one in it, and at least one of those has more
+// besides.
+pub spec fn is_endless(pairs: [Pair], cycle: [Char]) -> Bool {
+  (every at, c in cycle { is_spelled_with(pairs, c, next_in(cycle, at), 1) })
+    and any at, c in cycle { is_spelled_with(pairs, c, next_in(cycle, at), 2) }
+}
+
+pub spec fn is_spelled_with(pairs: [Pair], c: Char, part: Char, least_size: Int) -> Bool {
+  opaque
+  any spelling: Spelling {
+    is_spelling(pairs, c, spelling.chars)
+      and spelling.chars.has(part)
+      and spelling.chars.size >= least_size
+  }
+}
+
+pub spec fn next_in(cycle: [Char], at: Int) -> Char {
+  require 0 <= at < cycle.size
+
+  if at + 1 < cycle.size { cycle[at + 1] } else { cycle[0] }
+}

@@ -223,20 +223,36 @@ proof fn union_is_alike(
   }
 }
 
+proof fn leader_is_alike(
+  pairs: [Pair],
+  groups: graph.UnionFind,
+  link: Sides,
+  single: Char,
+  leader: Char,
+) {
+  require are_groups_alike(pairs, groups), link.follows_from(pairs), link.shorter == [single]
+  require groups.smallest_in_set(Int(single)) == Int(leader)
+  claim leads_to(pairs, [single], [leader])
+  claim leads_to(pairs, [leader], link.longer) and leads_to(pairs, link.longer, [leader])
+
+  prove groups.smallest_in_set(Int(leader)) == Int(leader)
+
+  swaps.onward(pairs, [leader], [single], link.longer)
+  swaps.onward(pairs, link.longer, [single], [leader])
+}
+
 // The pairs allow the step, it's between visible characters, and it makes the text longer or lower.
-spec fn Replacement.is_sound(self, pairs: [Pair], invisible: Set<Char>) -> Bool {
-  leads_to(pairs, [@from], @to)
-    and not invisible.has(@from)
-    and (every part in @to { not invisible.has(part) })
+spec fn Replacement.is_sound(self, pairs: [Pair]) -> Bool {
+  not is_invisible(pairs, @from)
+    and swaps.is_spelling(pairs, @from, @to)
     and (@to.size > 1 or (@to is [single] and single < @from))
 }
 
-// No step has a character whose own step is to nothing.
-spec fn has_visible_parts(steps: Steps) -> Bool {
+// The invisible characters are those whose step is to nothing, and no step has one.
+spec fn has_visible_parts(pairs: [Pair], steps: Steps) -> Bool {
   every c: Char {
-    if steps.get(c) is some(step) {
-      every part in step { steps.get(part) is not some([]) }
-    }
+    is_invisible(pairs, c) == (steps.get(c) is some([]))
+      and if steps.get(c) is some(step) { swaps.are_visible(pairs, step) }
   }
 }
 
@@ -248,5 +264,32 @@ spec fn are_steps_of(invisible: Set<Char>, replacements: [Replacement], steps: S
     } else if steps.get(c) is some(to) {
       any step in replacements { step.from == c and step.to == to }
     }
+  }
+}
+
+// ### Cycles
+
+proof fn cycle_is_endless(pairs: [Pair], replacements: [Replacement], cycle: [Char]) {
+  require cycle.size > 0, every step in replacements { step.is_sound(pairs) }
+  require every at, c in cycle {
+    any step in replacements { step.from == c and step.to.has(swaps.next_in(cycle, at)) }
+  }
+
+  claim swaps.is_endless(pairs, cycle)
+
+  prove every at, c in cycle {
+    next = swaps.next_in(cycle, at)
+    swaps.is_spelled_with(pairs, c, next, 1)
+      and (next < c or swaps.is_spelled_with(pairs, c, next, 2))
+  } by {
+    next = swaps.next_in(cycle, at)
+    if replacements.first_where(step => step.from == c and step.to.has(next)) is some(step) {
+      swaps.spelling_has(pairs, c, swaps.Spelling { chars: step.to }, next)
+    }
+  }
+
+  // The step from the cycle's lowest character can't be to a lower one, so it's to longer text.
+  if cycle.find_min_by(c => c) is some(at) {
+    prove swaps.is_spelled_with(pairs, cycle[at], swaps.next_in(cycle, at), 2)
   }
 }

@@ -85,6 +85,17 @@ pub proof fn keeps_form(pairs: [Pair], from: [Char], to: [Char], form_of: fn(Cha
   }
 }
 
+pub proof fn spelling_is_past(pairs: [Pair], c: Char, spelling: Spelling, limit: Int) {
+  require is_spelling(pairs, c, spelling.chars), spelling.chars.size > limit
+  claim expands_past(pairs, c, limit)
+}
+
+pub proof fn spelling_has(pairs: [Pair], c: Char, spelling: Spelling, part: Char) {
+  require is_spelling(pairs, c, spelling.chars), spelling.chars.has(part)
+  claim is_spelled_with(pairs, c, part, 1)
+  claim spelling.chars.size == 1 or is_spelled_with(pairs, c, part, 2)
+}
+
 proof fn chain_leads(pairs: [Pair], chain: Chain, from: [Char], to: [Char]) {
   require is_chain(pairs, chain.swaps, from, to)
   claim leads_to(pairs, from, to)
