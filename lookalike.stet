@@ -75,7 +75,8 @@ pub fn Table.new(pairs: [Pair], max_expansion: Size = 1_000) -> Table fails Tabl
     result.is_right_for(pairs) and result.is_within(max_expansion)
   }
 
-  // A refusal names a real fault.
+  // It only refuses pairs that no mapping could settle, and then it names a real fault.
+  claim if max_expansion > 0 { succeeds == settling.can_be_settled(pairs, max_expansion) }
   claim if fails :expands_forever(cycle) { swaps.is_endless(pairs, cycle) }
   claim if fails :too_long(c, limit) {
     limit == max_expansion and swaps.expands_past(pairs, c, limit)

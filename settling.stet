@@ -11,7 +11,7 @@ import graph
 import ./lookalike { Pair, TableError }
 import ./swaps { chars_of, is_invisible, leads_to }
 
-part proofs/settling
+part proofs/settling, proofs/acceptance
 
 // The final form of each character that doesn't stand for itself.
 pub type Forms = Map<Char, List<Char>>
@@ -60,6 +60,27 @@ pub spec fn satisfies(pairs: [Pair], forms: Forms) -> Bool {
   }
 }
 
+pub spec fn hides_only_invisible(pairs: [Pair], forms: Forms) -> Bool {
+  every c: Char {
+    if forms.get(c) is some([]) { is_invisible(pairs, c) }
+  }
+}
+
+pub spec fn is_solution(pairs: [Pair], forms: Forms) -> Bool {
+  is_settled(forms)
+    and follows_from(pairs, forms)
+    and satisfies(pairs, forms)
+    and hides_only_invisible(pairs, forms)
+}
+
+// Some mapping would do for these pairs, however it might be found.
+pub spec fn can_be_settled(pairs: [Pair], max_expansion: Int) -> Bool {
+  opaque
+  any forms: Forms {
+    is_solution(pairs, forms) and is_within(forms, max_expansion)
+  }
+}
+
 type Mentions = Map<Char, Set<Int>>
 
 type Sides { shorter: List<Char>, longer: List<Char> }
@@ -71,7 +92,10 @@ type Replacement { from: Char, to: List<Char> }
 type Steps = Map<Char, List<Char>>
 
 pub fn settle(pairs: [Pair], max_expansion: Size) -> Forms fails TableError {
-  claim if succeeds { is_settled(result) and follows_from(pairs, result) }
+  claim if succeeds {
+    is_settled(result) and follows_from(pairs, result) and hides_only_invisible(pairs, result)
+  }
+
   claim if succeeds { is_lowest(result) and is_within(result, max_expansion) }
   claim if fails :expands_forever(cycle) { swaps.is_endless(pairs, cycle) }
   claim if fails :too_long(c, limit) {
@@ -79,11 +103,17 @@ pub fn settle(pairs: [Pair], max_expansion: Size) -> Forms fails TableError {
   }
 
   claim never fails :conflict(_)
+  claim if max_expansion > 0 and can_be_settled(pairs, max_expansion) {
+    succeeds and satisfies(pairs, result)
+  }
 
+  proof faults_are_fatal(pairs, max_expansion)
   invisible = invisible_chars(pairs)
   replacements = replacements_of(pairs, invisible)
   order = invisible.keys() + expansion_order(replacements, pairs)
-  expand(first_steps(invisible, replacements), order, max_expansion, pairs)
+  forms = expand(first_steps(invisible, replacements), order, max_expansion, pairs)
+  proof any_solution_will_do(pairs, invisible, replacements, forms, max_expansion)
+  forms
 }
 
 // A character is invisible if it's paired with nothing, or with only invisible characters.
@@ -146,16 +176,27 @@ fn visible_sides(pair: Pair, invisible: Set<Char>) -> Sides {
 fn replacements_of(pairs: [Pair], invisible: Set<Char>) -> List<Replacement> {
   proved require all_vanish(pairs, invisible) and are_the_invisible(pairs, invisible)
   claim every step in result { step.is_sound(pairs) }
+  claim cover_pairs(result, pairs, invisible)
 
   links = pairs.map(pair => visible_sides(pair, invisible))
   proof links_follow(pairs, invisible, links)
   var groups = groups_of(links, pairs), replacements = List<Replacement>()
-  for link in links {
+  for at, link in links {
     invariant are_groups_alike(pairs, groups) and are_groups_of(links, groups)
     invariant every step in replacements { step.is_sound(pairs) }
+    invariant lead_to_roots(replacements, groups)
+    invariant cover_links(replacements, links[..at], groups)
 
     [single] = link.shorter else continue
+    spec before = groups
     leader = Char.of(u32(groups.find(Int(single)))) else panic("a group has only characters")
+
+    // A search shortens the paths to the leaders, but changes none of them.
+    prove every c: Char {
+      groups.smallest_in_set(Int(c)) == before.smallest_in_set(Int(c))
+    }
+
+    prove lead_to_roots(replacements, groups)
     proof leader_is_alike(pairs, groups, link, single, leader)
     if single != leader {
       replacements.push(Replacement { from: single, to: [leader] })
@@ -168,6 +209,7 @@ fn replacements_of(pairs: [Pair], invisible: Set<Char>) -> List<Replacement> {
     }
   }
 
+  proof links_cover_pairs(pairs, invisible, links, groups, replacements)
   replacements
 }
 
@@ -244,6 +286,11 @@ fn expand(steps: Steps, order: [Char], max_expansion: Size, _pairs: [Pair]) -> F
     and has_visible_parts(_pairs, steps)
   claim if succeeds { is_settled(result) and follows_from(_pairs, result) }
   claim if succeeds { is_lowest(result) and is_within(result, max_expansion) }
+  claim if succeeds { hides_only_invisible(_pairs, result) }
+  claim if succeeds {
+    every c: Char { result.has(c) == steps.has(c) }
+  }
+
   claim if fails {
     fails :too_long(c, limit) and limit == max_expansion and swaps.expands_past(_pairs, c, limit)
   }
@@ -291,5 +338,6 @@ fn expand(steps: Steps, order: [Char], max_expansion: Size, _pairs: [Pair]) -> F
     forms[replaced] = form
   }
 
+  if not steps.all((c, _) => forms.has(c)) { panic("the order has each character with a step") }
   forms
 }

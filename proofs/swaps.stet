@@ -78,10 +78,26 @@ pub proof fn keeps_form(pairs: [Pair], from: [Char], to: [Char], form_of: fn(Cha
   require leads_to(pairs, from, to)
   claim from.flat_map(form_of) == to.flat_map(form_of)
 
+  keeps(pairs, from, to, text => text.flat_map(form_of) == from.flat_map(form_of))
+}
+
+// What no one swap can make false holds at the end of a chain, if it does at the start.
+pub proof fn keeps(pairs: [Pair], from: [Char], to: [Char], holds: fn([Char]) -> Bool) {
+  require leads_to(pairs, from, to), holds(from), survives_swaps(pairs, holds)
+  claim holds(to)
+
   prove every chain: Chain {
-    if is_chain(pairs, chain.swaps, from, to) { from.flat_map(form_of) == to.flat_map(form_of) }
+    if is_chain(pairs, chain.swaps, from, to) { holds(to) }
   } by {
-    chain_keeps_form(pairs, chain.swaps, from, to, form_of)
+    chain_keeps(pairs, chain.swaps, from, to, holds)
+  }
+}
+
+pub spec fn survives_swaps(pairs: [Pair], holds: fn([Char]) -> Bool) -> Bool {
+  every swap: Swap {
+    if are_paired(pairs, swap.part, swap.swapped) and holds(swap.before + swap.part + swap.after) {
+      holds(swap.before + swap.swapped + swap.after)
+    }
   }
 }
 
@@ -148,27 +164,17 @@ proof fn chain_backward(pairs: [Pair], swaps: [Swap], from: [Char], to: [Char]) 
   }
 }
 
-proof fn chain_keeps_form(
+proof fn chain_keeps(
   pairs: [Pair],
   swaps: [Swap],
   from: [Char],
   to: [Char],
-  form_of: fn(Char) -> List<Char>,
+  holds: fn([Char]) -> Bool,
 ) {
-  require every pair in pairs {
-    pair.0.char_list().flat_map(form_of) == pair.1.char_list().flat_map(form_of)
-  }
-
-  require is_chain(pairs, swaps, from, to)
-  claim from.flat_map(form_of) == to.flat_map(form_of)
+  require is_chain(pairs, swaps, from, to), holds(from), survives_swaps(pairs, holds)
+  claim holds(to)
 
   if swaps.last() is some(last) {
-    chain_keeps_form(
-      pairs,
-      swaps[..swaps.size - 1],
-      from,
-      last.before + last.part + last.after,
-      form_of,
-    )
+    chain_keeps(pairs, swaps[..swaps.size - 1], from, last.before + last.part + last.after, holds)
   }
 }
