@@ -12,7 +12,7 @@ import unicode
 import ./settling
 import ./swaps { leads_to }
 
-part explaining, scripts, strays, proofs/skeletons
+part explaining, scripts, strays, proofs/skeletons, proofs/order
 
 // Two pieces of text that look alike. It doesn't matter which comes first. A character that's
 // paired with "" is invisible, and is left out of skeletons.
@@ -129,9 +129,7 @@ pub spec fn Table.reduced(self, chars: [Char]) -> [Char] { settling.reduced(@for
 
 // The pairs lead from each character to its form, and the two sides of each pair clash. So names
 // clash exactly when the pairs lead from one to the other, as `clash_needs_a_chain` shows.
-pub spec fn Table.is_right_for(self, pairs: [Pair]) -> Bool {
-  settling.follows_from(pairs, @forms) and settling.satisfies(pairs, @forms)
-}
+pub spec fn Table.is_right_for(self, pairs: [Pair]) -> Bool { settling.is_solution(pairs, @forms) }
 
 // Each character stands for itself, or for no more than this many.
 pub spec fn Table.is_within(self, max_expansion: Int) -> Bool {

@@ -30,6 +30,11 @@ pub spec fn are_paired(pairs: [Pair], one: [Char], other: [Char]) -> Bool {
   }
 }
 
+// Each of the pairs is one of the others, either way round.
+pub spec fn are_among(pairs: [Pair], others: [Pair]) -> Bool {
+  every pair in pairs { others.has(pair) or others.has((pair.1, pair.0)) }
+}
+
 // A character is invisible if it's the only one in a pair, apart from others that are invisible.
 // That has to start somewhere, so it's invisible only if every set that obeys this rule has it.
 pub spec fn is_invisible(pairs: [Pair], c: Char) -> Bool {

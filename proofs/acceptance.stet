@@ -270,7 +270,7 @@ proof fn reduced_is_renamed(
   final_text_is_renamed(pairs, invisible, replacements, solution, reduced(forms, text))
 }
 
-proof fn nothing_is_left(forms: Forms, text: [Char]) {
+pub proof fn nothing_is_left(forms: Forms, text: [Char]) {
   require is_settled(forms)
   claim every c in reduced(forms, text) { not forms.has(c) }
 }

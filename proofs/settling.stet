@@ -15,7 +15,7 @@ pub proof fn clash_is_chain(pairs: [Pair], forms: Forms, left: [Char], right: [C
   }
 }
 
-proof fn leads_to_reduced(pairs: [Pair], forms: Forms, text: [Char]) {
+pub proof fn leads_to_reduced(pairs: [Pair], forms: Forms, text: [Char]) {
   require follows_from(pairs, forms)
   claim leads_to(pairs, text, reduced(forms, text))
 

@@ -101,6 +101,38 @@ pub spec fn survives_swaps(pairs: [Pair], holds: fn([Char]) -> Bool) -> Bool {
   }
 }
 
+pub proof fn more_pairs_lead(pairs: [Pair], more: [Pair], from: [Char], to: [Char]) {
+  require are_among(pairs, more), leads_to(pairs, from, to)
+  claim leads_to(more, from, to)
+
+  no_swaps(more, from)
+  prove every swap: Swap {
+    if are_paired(pairs, swap.part, swap.swapped)
+        and leads_to(more, from, swap.before + swap.part + swap.after) {
+      leads_to(more, from, swap.before + swap.swapped + swap.after)
+    }
+  } by {
+    one_more(more, from, swap)
+  }
+
+  keeps(pairs, from, to, text => leads_to(more, from, text))
+}
+
+pub proof fn more_pairs_hide(pairs: [Pair], more: [Pair], c: Char) {
+  require are_among(pairs, more), is_invisible(pairs, c)
+  claim is_invisible(more, c)
+
+  prove every chars: Set<Char> {
+    if leaves_none_alone(more, chars) { chars.has(c) }
+  } by {
+    prove every pair in pairs {
+      count_outside(chars, pair) == count_outside(chars, (pair.1, pair.0))
+    }
+
+    prove leaves_none_alone(pairs, chars)
+  }
+}
+
 pub proof fn spelling_is_past(pairs: [Pair], c: Char, spelling: Spelling, limit: Int) {
   require is_spelling(pairs, c, spelling.chars), spelling.chars.size > limit
   claim expands_past(pairs, c, limit)

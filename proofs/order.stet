@@ -1,0 +1,82 @@
+// The order of the pairs, and of the two sides of each, makes no difference. Nor does a repeat.
+
+part of lookalike
+
+pub proof fn order_is_ignored(pairs: [Pair], shuffled: [Pair], max_expansion: Size, name: Str) {
+  require swaps.are_among(pairs, shuffled), swaps.are_among(shuffled, pairs)
+  claim if max_expansion > 0 and Table.new(pairs, max_expansion) succeeds {
+    not Table.new(shuffled, max_expansion) fails
+  }
+
+  claim if Table.new(pairs, max_expansion) returns one
+      and Table.new(shuffled, max_expansion) returns other {
+    one.skeleton(name) == other.skeleton(name)
+  }
+
+  settles_alike(pairs, shuffled, max_expansion)
+  settles_alike(shuffled, pairs, max_expansion)
+  if Table.new(pairs, max_expansion) returns one
+      and Table.new(shuffled, max_expansion) returns other {
+    solves_alike(pairs, shuffled, one.forms)
+    only_one_skeleton(shuffled, one, other, name.char_list())
+    same_chars(one.skeleton(name), other.skeleton(name))
+  }
+}
+
+proof fn settles_alike(pairs: [Pair], shuffled: [Pair], max_expansion: Int) {
+  require swaps.are_among(pairs, shuffled), swaps.are_among(shuffled, pairs)
+  claim if settling.can_be_settled(pairs, max_expansion) {
+    settling.can_be_settled(shuffled, max_expansion)
+  }
+
+  prove every forms: settling.Forms {
+    if settling.is_solution(pairs, forms) and settling.is_within(forms, max_expansion) {
+      settling.can_be_settled(shuffled, max_expansion)
+    }
+  } by {
+    solves_alike(pairs, shuffled, forms)
+  }
+}
+
+proof fn solves_alike(pairs: [Pair], shuffled: [Pair], forms: settling.Forms) {
+  require swaps.are_among(pairs, shuffled), swaps.are_among(shuffled, pairs)
+  require settling.is_solution(pairs, forms)
+  claim settling.is_solution(shuffled, forms)
+
+  prove every c: Char {
+    if forms.get(c) is some(form) { leads_to(shuffled, [c], form) }
+  } by {
+    swaps.more_pairs_lead(pairs, shuffled, [c], settling.form_of(forms, c))
+  }
+
+  prove every c: Char {
+    if swaps.is_invisible(pairs, c) { swaps.is_invisible(shuffled, c) }
+  } by {
+    swaps.more_pairs_hide(pairs, shuffled, c)
+  }
+}
+
+// Each table's skeleton is a spelling that the other's is no worse than.
+proof fn only_one_skeleton(pairs: [Pair], one: Table, other: Table, chars: [Char]) {
+  require one.is_right_for(pairs), other.is_right_for(pairs)
+  claim one.reduced(chars) == other.reduced(chars)
+
+  no_worse_than_another(pairs, one, other, chars)
+  no_worse_than_another(pairs, other, one, chars)
+}
+
+proof fn no_worse_than_another(pairs: [Pair], one: Table, other: Table, chars: [Char]) {
+  require one.is_right_for(pairs), other.is_right_for(pairs)
+  claim is_no_worse(one.reduced(chars), other.reduced(chars))
+
+  spelling = other.reduced(chars)
+  settling.leads_to_reduced(pairs, other.forms, chars)
+  settling.clash_is_chain(pairs, one.forms, chars, spelling)
+  settling.nothing_is_left(other.forms, chars)
+  prove every c in spelling { one.reduced([c]) != [] } by {
+    settling.clash_is_chain(pairs, one.forms, [c], [])
+    settling.clash_is_chain(pairs, other.forms, [c], [])
+  }
+
+  reduced_is_no_worse(one, spelling)
+}
