@@ -59,6 +59,17 @@ pub fn Scripts.new(
     }
   }
 
+  // It refuses exactly the faulty ones, and names a real fault.
+  claim fails
+    == (has_range_fault(ranges)
+      or mixtures.any(mixture => mixture.any(script => is_missing(ranges, script))))
+  claim if fails error {
+    is_range_fault(ranges, error)
+      or (error is :no_such_script(script)
+        and is_missing(ranges, script)
+        and mixtures.any(mixture => mixture.has(script)))
+  }
+
   known = Set.of(ranges.map(range => range.script))
   for mixture in mixtures {
     for script in mixture {
@@ -116,12 +127,17 @@ fn merged(ranges: [ScriptRange]) -> List<ScriptRange> fails ScriptsError {
     }
   }
 
+  claim if succeeds { ranges.all(range => range.first <= range.last) }
+  claim if fails error { is_range_fault(ranges, error) }
+
   var out = List<ScriptRange>()
   for at, range in ranges {
     invariant are_in_order(out) and is_covered(ranges[..at], out)
     invariant every c: Char {
       out.any(each => each.has(c)) == ranges[..at].any(each => each.has(c))
     }
+
+    invariant every whole in out { ranges[..at].any(each => each.first == whole.first) }
 
     if range.last < range.first { fail :backward_range(range) }
     if edit out.last() is some(previous) and range.first <= previous.last {
@@ -136,6 +152,31 @@ fn merged(ranges: [ScriptRange]) -> List<ScriptRange> fails ScriptsError {
   }
 
   out
+}
+
+pub spec fn has_range_fault(ranges: [ScriptRange]) -> Bool {
+  any one in ranges {
+    one.last < one.first
+      or any other in ranges { one.script != other.script and one.has(other.first) }
+  }
+}
+
+// The error is about the ranges, and what it says of them is true.
+pub spec fn is_range_fault(ranges: [ScriptRange], error: ScriptsError) -> Bool {
+  match error {
+    :backward_range(range) => ranges.has(range) and range.last < range.first
+    :two_scripts(c, one, other) =>
+      one != other and is_given(ranges, c, one) and is_given(ranges, c, other)
+    :no_such_script(_) => false
+  }
+}
+
+pub spec fn is_given(ranges: [ScriptRange], c: Char, script: Str) -> Bool {
+  any range in ranges { range.has(c) and range.script == script }
+}
+
+pub spec fn is_missing(ranges: [ScriptRange], script: Str) -> Bool {
+  script != unknown_script and every range in ranges { range.script != script }
 }
 
 // Any two of the characters have the same script, unless one of them is neutral.
