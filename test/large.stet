@@ -63,11 +63,11 @@ fn check_chains(chars: [Char]) {
     is_refused = {
       _ = Table.new(growing)
       false
-    } catch :expands_forever(_) {
-      true
+    } catch :expands_forever(cycle) {
+      cycle.sorted() == chars
     }
 
-    confirm(is_refused, "a long cycle is refused")
+    confirm(is_refused, "a long cycle is refused, and all of it is reported")
   }
 }
 
