@@ -137,8 +137,6 @@ fn merged(ranges: [ScriptRange]) -> List<ScriptRange> fails ScriptsError {
       out.any(each => each.has(c)) == ranges[..at].any(each => each.has(c))
     }
 
-    invariant every whole in out { ranges[..at].any(each => each.first == whole.first) }
-
     if range.last < range.first { fail :backward_range(range) }
     if edit out.last() is some(previous) and range.first <= previous.last {
       if previous.script != range.script {

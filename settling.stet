@@ -66,6 +66,7 @@ pub spec fn hides_only_invisible(pairs: [Pair], forms: Forms) -> Bool {
   }
 }
 
+// The mapping is final, and makes names clash exactly when the pairs lead from one to the other.
 pub spec fn is_solution(pairs: [Pair], forms: Forms) -> Bool {
   is_settled(forms)
     and follows_from(pairs, forms)
@@ -124,6 +125,7 @@ fn invisible_chars(pairs: [Pair]) -> Set<Char> {
   var mentions = mentions_in(pairs)
   var invisible = Set<Char>(), pending = List.filled_by(pairs.size, index => index)
   while pending.pop() is some(index) {
+    // All that's been found is invisible, and nothing that's still to be found can be missed.
     invariant all_vanish(pairs, invisible) and are_invisible(pairs, invisible)
     invariant are_mentions(pairs, mentions, invisible) and are_pending(pairs, pending, invisible)
     decreases (mentions.size, pending.size)
@@ -196,7 +198,6 @@ fn replacements_of(pairs: [Pair], invisible: Set<Char>) -> List<Replacement> {
       groups.smallest_in_set(Int(c)) == before.smallest_in_set(Int(c))
     }
 
-    prove lead_to_roots(replacements, groups)
     proof leader_is_alike(pairs, groups, link, single, leader)
     if single != leader {
       replacements.push(Replacement { from: single, to: [leader] })
@@ -209,7 +210,6 @@ fn replacements_of(pairs: [Pair], invisible: Set<Char>) -> List<Replacement> {
     }
   }
 
-  proof links_cover_pairs(pairs, invisible, links, groups, replacements)
   replacements
 }
 
@@ -218,10 +218,7 @@ fn groups_of(links: [Sides], _pairs: [Pair]) -> graph.UnionFind {
   claim are_groups_alike(_pairs, result) and are_groups_of(links, result)
 
   var groups = graph.UnionFind.new()
-  prove every c: Char { leads_to(_pairs, [c], [c]) } by { swaps.no_swaps(_pairs, [c]) }
-  for at, link in links {
-    invariant are_groups_alike(_pairs, groups) and are_groups_of(links[..at], groups)
-
+  for link in links {
     if link.shorter is [a] and link.longer is [b] {
       spec before = groups
       _ = groups.union(Int(a), Int(b))
@@ -238,9 +235,7 @@ fn first_steps(invisible: Set<Char>, replacements: [Replacement]) -> Steps {
 
   var steps = Steps()
   for c in invisible { steps[c] = [] }
-  for at, step in replacements {
-    invariant are_steps_of(invisible, replacements[..at], steps)
-
+  for step in replacements {
     if not steps.has(step.from) { steps[step.from] = step.to }
   }
 

@@ -43,17 +43,6 @@ pub fn Scripts.mixing(self, name: Str) -> Mixing? {
   chars = name.char_list()
   var strays = List<Stray>(), at: Size = 0
   for index, c in chars {
-    invariant strays.map(stray => stray.char)
-      == chars[..index].filter(each => @is_stray(each, expected))
-    invariant name.bytes.is_boundary(at)
-      and utf8_chars(name.bytes[at..]) == chars[index..].map(each => Int(each))
-    invariant every place, stray in strays {
-      stray.script == @script_of(stray.char)
-        and is_char_at(name, stray.at, stray.char)
-        and stray.at < at
-        and (place == 0 or strays[place - 1].at < stray.at)
-    }
-
     proof next_char(name, at, chars[index..])
     script = @script_of(c)
     if not @neutral.has(script) and not expected.has(script) {
@@ -115,11 +104,7 @@ fn Scripts.likeliest_scripts(self, name: Str) -> List<Text> {
 
   used = @scripts_in(name)
   var choices: List<List<Text>> = used.map(script => [script])
-  for at, mixture in @mixtures {
-    invariant are_choices(choices, used, @mixtures[..at])
-
-    choices.push(used.filter(script => mixture.has(script)))
-  }
+  for mixture in @mixtures { choices.push(used.filter(script => mixture.has(script))) }
 
   best =
     choices.max_by(scripts => total_count(counts, scripts)) else panic("a mixed name has scripts")

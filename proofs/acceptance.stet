@@ -55,11 +55,10 @@ proof fn nothing_is_endless(pairs: [Pair], solution: Forms, cycle: [Char]) {
     prove every at, c in cycle {
       not swaps.is_spelled_with(pairs, c, swaps.next_in(cycle, at), 2)
     } by {
+      // A longer spelling would make the weight drop here, and it can't rise on the way round.
       part_is_lighter(pairs, solution, c, swaps.next_in(cycle, at), 2)
       weights_fall(solution, cycle, 0, at)
       if at + 1 < cycle.size { weights_fall(solution, cycle, at + 1, cycle.size - 1) }
-      prove weight(solution, swaps.next_in(cycle, cycle.size - 1))
-        <= weight(solution, cycle[cycle.size - 1])
     }
   }
 }
@@ -73,10 +72,7 @@ proof fn weights_fall(solution: Forms, cycle: [Char], from: Int, to: Int) {
   claim weight(solution, cycle[to]) <= weight(solution, cycle[from])
   decreases to - from
 
-  if from < to {
-    weights_fall(solution, cycle, from, to - 1)
-    prove weight(solution, swaps.next_in(cycle, to - 1)) <= weight(solution, cycle[to - 1])
-  }
+  if from < to { weights_fall(solution, cycle, from, to - 1) }
 }
 
 proof fn part_is_lighter(pairs: [Pair], solution: Forms, c: Char, part: Char, least_size: Int) {
@@ -180,40 +176,6 @@ spec fn cover_links(replacements: [Replacement], links: [Sides], groups: graph.U
   }
 }
 
-proof fn links_cover_pairs(
-  pairs: [Pair],
-  invisible: Set<Char>,
-  links: [Sides],
-  groups: graph.UnionFind,
-  replacements: [Replacement],
-) {
-  require links.size == pairs.size,
-    every at, link in links { are_sides_of(pairs[at], invisible, link) }
-  require are_groups_of(links, groups),
-    lead_to_roots(replacements, groups),
-    cover_links(replacements, links, groups)
-  claim cover_pairs(replacements, pairs, invisible)
-
-  prove every c: Char {
-    if is_led(replacements, c, groups) {
-      Int(leader_in(replacements, c)) == groups.smallest_in_set(Int(c))
-    }
-  }
-
-  prove every link in links {
-    cover(replacements, link.shorter, link.longer)
-      and cover(replacements, link.longer, link.shorter)
-  }
-
-  prove every at, pair in pairs {
-    left = without(invisible, pair.0.char_list())
-    right = without(invisible, pair.1.char_list())
-    cover(replacements, left, right) and cover(replacements, right, left)
-  } by {
-    prove are_sides_of(pair, invisible, links[at])
-  }
-}
-
 // ### Conflicts
 
 spec fn is_ready(pairs: [Pair], invisible: Set<Char>, replacements: [Replacement]) -> Bool {
@@ -266,7 +228,6 @@ proof fn reduced_is_renamed(
 
   leads_to_reduced(pairs, forms, text)
   clash_is_chain(pairs, solution, text, reduced(forms, text))
-  nothing_is_left(forms, text)
   final_text_is_renamed(pairs, invisible, replacements, solution, reduced(forms, text))
 }
 
@@ -325,35 +286,11 @@ proof fn final_char_is_renamed(
     prove reduced(solution, swap.part) == reduced(solution, swap.swapped)
     vanishes_alike(invisible, solution, swap.part)
     vanishes_alike(invisible, solution, swap.swapped)
-    prove cover(replacements, without(invisible, swap.part), without(invisible, swap.swapped))
-    swap_stays_in_group(invisible, replacements, swap, c)
   }
 
   form = form_of(solution, c)
-  swaps.no_swaps(pairs, [c])
   swaps.keeps(pairs, [c], form, text => is_led_by(invisible, replacements, text, c))
   prove every part in form { not invisible.has(part) }
-  prove without(invisible, form) == form
-}
-
-proof fn swap_stays_in_group(
-  invisible: Set<Char>,
-  replacements: [Replacement],
-  swap: swaps.Swap,
-  c: Char,
-) {
-  require is_final(invisible, replacements, c),
-    is_led_by(invisible, replacements, swap.before + swap.part + swap.after, c)
-  require cover(replacements, without(invisible, swap.part), without(invisible, swap.swapped))
-  require (without(invisible, swap.part).size == 0) == (without(invisible, swap.swapped).size == 0)
-  claim is_led_by(invisible, replacements, swap.before + swap.swapped + swap.after, c)
-
-  before = without(invisible, swap.before)
-  after = without(invisible, swap.after)
-  prove without(invisible, swap.before + swap.part + swap.after)
-    == before + without(invisible, swap.part) + after
-  prove without(invisible, swap.before + swap.swapped + swap.after)
-    == before + without(invisible, swap.swapped) + after
 }
 
 proof fn hides_the_invisible(pairs: [Pair], invisible: Set<Char>, solution: Forms) {

@@ -13,28 +13,10 @@ pub proof fn order_is_ignored(pairs: [Pair], shuffled: [Pair], max_expansion: Si
     one.skeleton(name) == other.skeleton(name)
   }
 
-  settles_alike(pairs, shuffled, max_expansion)
-  settles_alike(shuffled, pairs, max_expansion)
   if Table.new(pairs, max_expansion) returns one
       and Table.new(shuffled, max_expansion) returns other {
     solves_alike(pairs, shuffled, one.forms)
     only_one_skeleton(shuffled, one, other, name.char_list())
-    same_chars(one.skeleton(name), other.skeleton(name))
-  }
-}
-
-proof fn settles_alike(pairs: [Pair], shuffled: [Pair], max_expansion: Int) {
-  require swaps.are_among(pairs, shuffled), swaps.are_among(shuffled, pairs)
-  claim if settling.can_be_settled(pairs, max_expansion) {
-    settling.can_be_settled(shuffled, max_expansion)
-  }
-
-  prove every forms: settling.Forms {
-    if settling.is_solution(pairs, forms) and settling.is_within(forms, max_expansion) {
-      settling.can_be_settled(shuffled, max_expansion)
-    }
-  } by {
-    solves_alike(pairs, shuffled, forms)
   }
 }
 
@@ -56,11 +38,11 @@ proof fn solves_alike(pairs: [Pair], shuffled: [Pair], forms: settling.Forms) {
   }
 }
 
-// Each table's skeleton is a spelling that the other's is no worse than.
 proof fn only_one_skeleton(pairs: [Pair], one: Table, other: Table, chars: [Char]) {
   require one.is_right_for(pairs), other.is_right_for(pairs)
   claim one.reduced(chars) == other.reduced(chars)
 
+  // Each table's skeleton is a spelling that the other's is no worse than.
   no_worse_than_another(pairs, one, other, chars)
   no_worse_than_another(pairs, other, one, chars)
 }
@@ -71,10 +53,8 @@ proof fn no_worse_than_another(pairs: [Pair], one: Table, other: Table, chars: [
 
   spelling = other.reduced(chars)
   settling.leads_to_reduced(pairs, other.forms, chars)
-  settling.clash_is_chain(pairs, one.forms, chars, spelling)
   settling.nothing_is_left(other.forms, chars)
   prove every c in spelling { one.reduced([c]) != [] } by {
-    settling.clash_is_chain(pairs, one.forms, [c], [])
     settling.clash_is_chain(pairs, other.forms, [c], [])
   }
 

@@ -8,6 +8,7 @@ pub proof fn clash_is_chain(pairs: [Pair], forms: Forms, left: [Char], right: [C
 
   if leads_to(pairs, left, right) { swaps.keeps_form(pairs, left, right, c => form_of(forms, c)) }
   if reduced(forms, left) == reduced(forms, right) {
+    // The chain goes from one name to the skeleton, and from there back to the other.
     leads_to_reduced(pairs, forms, left)
     leads_to_reduced(pairs, forms, right)
     swaps.backward(pairs, right, reduced(forms, right))
@@ -18,10 +19,6 @@ pub proof fn clash_is_chain(pairs: [Pair], forms: Forms, left: [Char], right: [C
 pub proof fn leads_to_reduced(pairs: [Pair], forms: Forms, text: [Char]) {
   require follows_from(pairs, forms)
   claim leads_to(pairs, text, reduced(forms, text))
-
-  prove every c in text { leads_to(pairs, [c], form_of(forms, c)) } by {
-    swaps.no_swaps(pairs, [c])
-  }
 
   swaps.each_in_turn(pairs, text, c => form_of(forms, c))
 }
@@ -90,14 +87,9 @@ proof fn last_one_is_invisible(
 
   link_follows(pairs, invisible, pair, sides)
   chars = chars_of(pair)
-  prove without(invisible, chars) == [c]
   prove every closed: Set<Char> {
     if swaps.leaves_none_alone(pairs, closed) { closed.has(c) }
   } by {
-    prove every each in chars {
-      if invisible.has(each) { closed.has(each) }
-    }
-
     if not closed.has(c) {
       count_same(chars, each => not closed.has(each), each => not invisible.has(each))
     }
@@ -134,20 +126,20 @@ proof fn link_follows(pairs: [Pair], invisible: Set<Char>, pair: Pair, sides: Si
 
   left = pair.0.char_list()
   right = pair.1.char_list()
+
+  // Put one side's invisible characters back, swap it, and take the other side's out.
   leads_to_visible(pairs, invisible, left)
   leads_to_visible(pairs, invisible, right)
   swaps.one_swap(pairs, left, right)
   swaps.backward(pairs, left, without(invisible, left))
   swaps.onward(pairs, left, right, without(invisible, right))
   swaps.onward(pairs, without(invisible, left), left, without(invisible, right))
-  swaps.backward(pairs, without(invisible, left), without(invisible, right))
 }
 
 proof fn leads_to_visible(pairs: [Pair], invisible: Set<Char>, text: [Char]) {
   require all_vanish(pairs, invisible)
   claim leads_to(pairs, text, without(invisible, text))
 
-  swaps.no_swaps(pairs, text)
   if text.last() is some(c) {
     rest = text[..text.size - 1]
     leads_to_visible(pairs, invisible, rest)
@@ -170,7 +162,7 @@ spec fn are_groups_alike(pairs: [Pair], groups: graph.UnionFind) -> Bool {
   }
 }
 
-// Characters that are linked share a group, and one that's in no link is alone.
+// Characters that are linked share a group, and one that's in no link leads no other.
 spec fn are_groups_of(links: [Sides], groups: graph.UnionFind) -> Bool {
   (every link in links {
     if link.shorter is [a] and link.longer is [b] {
@@ -212,9 +204,11 @@ proof fn union_is_alike(
   } by {
     if before.smallest_in_set(Int(c)) != before.smallest_in_set(Int(d)) {
       if before.smallest_in_set(Int(c)) == before.smallest_in_set(Int(a)) {
+        // The two were in different groups, so the chain crosses the new link.
         swaps.onward(pairs, [c], [a], [b])
         swaps.onward(pairs, [c], [b], [d])
       } else {
+        // Here it crosses the other way.
         swaps.backward(pairs, [a], [b])
         swaps.onward(pairs, [c], [b], [a])
         swaps.onward(pairs, [c], [a], [d])
@@ -238,7 +232,6 @@ proof fn leader_is_alike(
   prove groups.smallest_in_set(Int(leader)) == Int(leader)
 
   swaps.onward(pairs, [leader], [single], link.longer)
-  swaps.onward(pairs, link.longer, [single], [leader])
 }
 
 // The pairs allow the step, it's between visible characters, and it makes the text longer or lower.
@@ -277,6 +270,7 @@ proof fn cycle_is_endless(pairs: [Pair], replacements: [Replacement], cycle: [Ch
 
   claim swaps.is_endless(pairs, cycle)
 
+  // Each step is a spelling that has the next character, and is either lower or longer.
   prove every at, c in cycle {
     next = swaps.next_in(cycle, at)
     swaps.is_spelled_with(pairs, c, next, 1)

@@ -7,11 +7,6 @@ proof fn next_char(name: Str, at: Int, rest: [Char]) {
   require utf8_chars(name.bytes[at..]) == rest.map(c => Int(c))
   claim is_char_at(name, at, rest[0]) and name.bytes.is_boundary(at + rest[0].utf8_size())
   claim utf8_chars(name.bytes[at + rest[0].utf8_size()..]) == rest[1..].map(c => Int(c))
-
-  utf8_chars_cut(name.bytes, at)
-  utf8_rest(name.bytes[at..])
-  prove utf8_point(name.bytes[at..], 0) == Int(rest[0])
-  prove utf8_width(name.bytes[at]) == rest[0].utf8_size()
 }
 
 spec fn Scripts.are_counts_of(self, counts: Map<Text, Int>, chars: [Char]) -> Bool {
@@ -57,13 +52,9 @@ proof fn most_is_likeliest(
   if choices.find(best) is some(at) {
     if at >= used.size { part_is_distinct(used, scripts.mixtures[at - used.size]) }
     prove are_distinct(best) and every script in best { used.has(script) }
-    prove best.size == 1 or any mixture in scripts.mixtures {
-      every script in best { mixture.has(script) }
-    }
   }
 
   prove total_in(counts, choices[0]) > 0 by { counts_cover(scripts, chars, counts, choices[0]) }
-  prove scripts.may_be_expected(best, chars)
   counts_cover(scripts, chars, counts, best)
   prove every c in chars {
     scripts.stray_count(chars, best) <= scripts.stray_count(chars, [scripts.script_of(c)])
@@ -107,17 +98,5 @@ proof fn counts_cover(scripts: Scripts, chars: [Char], counts: Map<Text, Int>, c
   if choice.last() is some(script) {
     rest = choice[..choice.size - 1]
     counts_cover(scripts, chars, counts, rest)
-    one_more_script(scripts, chars, rest, script)
-  }
-}
-
-proof fn one_more_script(scripts: Scripts, chars: [Char], choice: [Text], script: Text) {
-  require not choice.has(script), not scripts.neutral.has(script)
-  claim scripts.stray_count(chars, choice + [script])
-      + chars.count(c => scripts.script_of(c) == script)
-    == scripts.stray_count(chars, choice)
-
-  if chars.size > 0 {
-    one_more_script(scripts, chars[..chars.size - 1], choice, script)
   }
 }

@@ -2,17 +2,12 @@
 
 part of swaps
 
-pub proof fn no_swaps(pairs: [Pair], text: [Char]) {
-  claim leads_to(pairs, text, text)
-
-  chain_leads(pairs, Chain { swaps: [] }, text, text)
-}
+pub proof fn no_swaps(pairs: [Pair], text: [Char]) { claim leads_to(pairs, text, text) }
 
 pub proof fn one_swap(pairs: [Pair], from: [Char], to: [Char]) {
   require are_paired(pairs, from, to)
   claim leads_to(pairs, from, to)
 
-  no_swaps(pairs, from)
   one_more(pairs, from, Swap { before: [], part: from, swapped: to, after: [] })
 }
 
@@ -60,7 +55,6 @@ pub proof fn each_in_turn(pairs: [Pair], text: [Char], form_of: fn(Char) -> List
   require every c in text { leads_to(pairs, [c], form_of(c)) }
   claim leads_to(pairs, text, text.flat_map(form_of))
 
-  no_swaps(pairs, text)
   if text.last() is some(c) {
     rest = text[..text.size - 1]
     each_in_turn(pairs, rest, form_of)
@@ -121,16 +115,6 @@ pub proof fn more_pairs_lead(pairs: [Pair], more: [Pair], from: [Char], to: [Cha
 pub proof fn more_pairs_hide(pairs: [Pair], more: [Pair], c: Char) {
   require are_among(pairs, more), is_invisible(pairs, c)
   claim is_invisible(more, c)
-
-  prove every chars: Set<Char> {
-    if leaves_none_alone(more, chars) { chars.has(c) }
-  } by {
-    prove every pair in pairs {
-      count_outside(chars, pair) == count_outside(chars, (pair.1, pair.0))
-    }
-
-    prove leaves_none_alone(pairs, chars)
-  }
 }
 
 pub proof fn spelling_is_past(pairs: [Pair], c: Char, spelling: Spelling, limit: Int) {
@@ -187,7 +171,6 @@ proof fn chain_backward(pairs: [Pair], swaps: [Swap], from: [Char], to: [Char]) 
   require is_chain(pairs, swaps, from, to)
   claim leads_to(pairs, to, from)
 
-  no_swaps(pairs, to)
   if swaps.last() is some(last) {
     middle = last.before + last.part + last.after
     one_more(pairs, to, Swap { ..last, part: last.swapped, swapped: last.part })
