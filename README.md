@@ -58,15 +58,34 @@ demo/main.stet is a whole sign-up desk, which keeps its members in a Map by thei
 - It refuses a backward range, a character with two scripts, and a mixture with a script that no range has.
 
 ## What's proved
+The proofs are about calls that return or are refused. They take the claims of Stet's own libraries as given.
+
+**Skeletons**
 - The skeleton of a skeleton is itself, and two names clash exactly when their skeletons are equal.
-- Swapping a part of a name for one that clashes with it never changes the skeleton. That the two sides of each of your pairs clash is checked whenever a table is built.
-- Building a table always ends. In one that's accepted, no name clashes with itself plus visible text, so pairs that would expand forever are never accepted.
+- Two names clash exactly when some chain of swaps, each of one side of a pair for the other, leads from one to the other. swaps.stet defines that from your pairs alone.
+- A skeleton is the longest spelling of the name that has no invisible characters. Among those as long, it has the lowest code point at each place.
+- The order of the pairs and of their sides changes no skeleton.
 - Every clash has an explanation, and nothing else does. Its pieces join up to the two names, and both sides of each reduce to its skeleton.
+
+**Building a table**
+- It always ends. In a table that's accepted, no name clashes with itself plus visible text, so pairs that would expand forever are never accepted. No character is replaced by more than `max_expansion`.
+- It's refused only if no mapping of each character to a final form could give the clashes above within `max_expansion`, while hiding only the characters that NOTES.md calls invisible. So the order of the pairs doesn't decide whether it's accepted. Both leave out a `max_expansion` of 0.
+- In `:expands_forever`, your pairs lead from each character to visible text that has the next, and at least once to more than that. In `:too_long`, they lead from the character to more visible text than the limit. In `:conflict`, the pair is one of yours.
+
+**Scripts**
+- Ranges and mixtures are refused exactly when they have one of the three faults above, and the error names a real one.
 - A character has the script of the range that you gave it. A name is flagged exactly when it's neither in one script nor within one mixture, leaving neutral characters aside.
-- The characters pointed out in a mixed name are exactly those that are neither neutral nor in the scripts that it reports as expected.
+- A mixed name's expected scripts are one script or part of one mixture. The name uses each of them, and no other script or mixture would leave fewer characters out.
+- The characters pointed out are exactly those that are neither neutral nor expected. There's at least one, and each has its right script and place in bytes.
+
+## What's checked on every call
+The proofs above rest on these checks in `Table.new`.
+- The two sides of each of your pairs clash. Otherwise the table is refused as a conflict, and it's proved that this never happens to one that could be settled.
+- Stet's `graph.dependency_order` makes no claims, so its answer is checked: an order has every character that's replaced, each after its parts, and a cycle is a real one. A wrong answer would panic.
 
 ## What's only tested
-- Names clash only if your pairs lead from one to the other, sound tables aren't refused, and order doesn't matter. These are compared with a slow model, on small and generated tables.
-- Which error a bad table or range gets, that sound ranges are accepted, and that pieces are as small as possible.
-- Which scripts are expected, the place and script given for each unexpected character, and the wording of messages.
+- That the package's `panic` lines, those checks among them, are never reached.
+- Which error a table gets, and that the pair in `:conflict` is at fault: once the blamed pairs are dropped the table is sound, and none could be put back. These and exact skeletons are compared with a slow model on tables of up to seven letters. Tables of 500 characters are tried against planted answers and faults.
+- That an explanation's pieces are as small as possible.
+- How a tie between expected scripts is broken, the order in which scripts are listed, and the wording of messages.
 - Large inputs: Unicode's decompositions, a range for every character, chains of 200,000 pairs and names of a million characters each take about a second or less.

@@ -37,6 +37,10 @@ test "an endless spelling is found even if it isn't a character's first" {
   expect Table.new([("a", "bc"), ("a", "ab")]) fails :expands_forever(['a'])
 }
 
+test "a cycle through two long spellings is refused as a conflict" {
+  expect Table.new([("a", "bc"), ("bc", "ax")]) fails :conflict(("bc", "ax"))
+}
+
 test "two spellings are accepted only if their parts look alike too" {
   expect Table.new([("m", "rn"), ("m", "nn")]) fails :conflict(("m", "nn"))
   expect Table.new([("oo", "00")]) fails :conflict(("oo", "00"))
@@ -71,6 +75,7 @@ test "gaining only invisible characters isn't expanding" {
 test "a longer spelling can't vanish unless its characters do" {
   expect Table.new([("ab", "")]) fails :conflict(("ab", ""))
   expect Table.new([("ab", ""), ("a", "")]).skeleton("abc") == "c"
+  expect Table.new([("aa", ""), ("aaa", "")]) fails :conflict(("aa", ""))
 }
 
 // Pairs "A" with "BB", "B" with "CC" and so on, so that "A" stands for 2^count characters.
