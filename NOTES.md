@@ -16,7 +16,7 @@
 ## Other rules
 - A character's skeleton is its longest spelling, written with the lowest code point of each group of look-alikes. Users store skeletons, so changing this choice would break their data.
 - A character that's paired with only invisible ones is invisible too. Longer text that's paired with "" is a conflict, unless all but one of its characters are invisible already. That holds even if a chain of swaps could delete them, as with "aa" ~ "" and "aaa" ~ "".
-- A table with several faults is refused for a cycle first, then for being too long, and then for a conflict. A cycle that passes through a pair of two long spellings, as in "a" ~ "bc" with "bc" ~ "ax", is reported as a conflict.
+- A table with several faults is refused for a cycle first, then for being too long by each character's first spelling, and then for a conflict. A cycle that passes through a pair of two long spellings, as in "a" ~ "bc" with "bc" ~ "ax", is reported as a conflict.
 - A character that stands for itself doesn't count against `max_expansion`, so 0 permits invisible characters and no other replacement.
 - An invisible character is a piece of its own in an explanation, unless it's inside a spelling. A character at the same place in both names is one piece.
 - A mixed name is expected to be in the script or mixture that covers most of its characters. A tie goes to a single script, and then to the first in the name or in the list of mixtures.
