@@ -17,3 +17,8 @@ test "honest names are welcome, and disguised ones are told why they aren't" {
     "b\u{430}nk mixes scripts: " + `expected Latin, but "<U+0430>" is Cyrillic`,
   ]
 }
+
+test "a Hiragana name with a voiced syllable is welcome" {
+  var desk = Desk.new()
+  expect desk.sign_up("やまだ") == "is welcome"
+}
