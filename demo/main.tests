@@ -22,3 +22,17 @@ test "a Hiragana name with a voiced syllable is welcome" {
   var desk = Desk.new()
   expect desk.sign_up("やまだ") == "is welcome"
 }
+
+test "normalizing never makes a name mixed, for any character that the desk has a range for" {
+  var desk = Desk.new()
+  for code in 0..0x11_0000 {
+    c = Char.of(u32(code)) else continue
+    if desk.scripts.script_of(c) == lookalike.unknown_script { continue }
+    for letter in "aяた山".chars {
+      name = "{letter}{c}"
+      if not desk.scripts.is_mixed(name) {
+        expect not desk.sign_up(name).starts_with("mixes scripts")
+      }
+    }
+  }
+}
