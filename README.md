@@ -15,6 +15,7 @@ fn main() {
 
   ranges = [
     ScriptRange { first: '0', last: '9', script: "Common" },
+    ScriptRange { first: 'A', last: 'Z', script: "Latin" },
     ScriptRange { first: 'a', last: 'z', script: "Latin" },
     ScriptRange { first: '\u{400}', last: '\u{4ff}', script: "Cyrillic" },
     ScriptRange { first: '\u{4e00}', last: '\u{9fff}', script: "Han" },
@@ -53,7 +54,7 @@ demo/main.stet is a whole sign-up desk, which keeps its members in a Map by thei
 
 ## Scripts
 - "Common" and "Inherited" go with every script, so give those to digits, punctuation and combining marks. To use other names, pass `neutral`.
-- The characters in no range count as one more script, "Unknown".
+- The characters in no range count as one more script, "Unknown". So cover all of each script that you expect, or "Anna" is mixed for want of a range with "A". If you normalize names, cover the marks that come off too, as U+3099 does from "だ".
 - A mixture permits any of its scripts together, but two mixtures don't add up.
 - It refuses a backward range, a character with two scripts, and a mixture with a script that no range has.
 

@@ -25,6 +25,8 @@ fn Desk.new() -> Desk {
     ScriptRange { first: '\u{300}', last: '\u{36f}', script: "Inherited" },
     ScriptRange { first: '\u{400}', last: '\u{4ff}', script: "Cyrillic" },
     ScriptRange { first: '\u{3041}', last: '\u{3096}', script: "Hiragana" },
+    // Names are checked in NFD, which takes these marks off the voiced syllables.
+    ScriptRange { first: '\u{3099}', last: '\u{309a}', script: "Inherited" },
     ScriptRange { first: '\u{4e00}', last: '\u{9fff}', script: "Han" },
   ]
 
