@@ -36,3 +36,10 @@ test "normalizing never makes a name mixed, for any character that the desk has 
     }
   }
 }
+
+test "an invisible character between two accents doesn't disguise a name" {
+  var desk = Desk.new()
+  expect desk.sign_up("ᾠδή") == "is welcome"
+  expect desk.sign_up("ω\u{345}\u{313}δή") == "is taken"
+  expect desk.sign_up("ω\u{345}\u{200b}\u{313}δή").starts_with("looks like")
+}
