@@ -43,3 +43,28 @@ test "an invisible character between two accents doesn't disguise a name" {
   expect desk.sign_up("ω\u{345}\u{313}δή") == "is taken"
   expect desk.sign_up("ω\u{345}\u{200b}\u{313}δή").starts_with("looks like")
 }
+
+// Letters, with and without accents, and marks that NFD puts in a fixed order.
+table Letter | char: Char {
+  omega      | 'ω'
+  accented   | 'ᾠ'
+  latin      | 'm'
+  above      | '\u{313}'
+  below      | '\u{323}'
+  iota       | '\u{345}'
+}
+
+test "no swap of a look-alike, at any place in a member's name, makes a welcome name" (
+  letters: [Letter; 4],
+) {
+  member = Text.from_chars(letters.map(letter => letter.char))
+  var desk = Desk.new()
+  if desk.sign_up(member) != "is welcome" { return }
+
+  for (at, _) in unicode.char_indices(member) {
+    for (part, swapped) in [("", "\u{200b}"), ("m", "rn")] {
+      rest = member[at..].strip_prefix(part) else continue
+      expect desk.sign_up(member[..at] + swapped + rest).starts_with("looks like")
+    }
+  }
+}
