@@ -43,7 +43,8 @@ demo/main.stet is a whole sign-up desk, which keeps its members in a Map by thei
 
 ## Pairs
 - A pair works both ways, and the order of the pairs makes no difference. Pair a character with `""` if it's invisible.
-- Only your pairs count. To ignore how an accent was typed, pass both names and pairs through `unicode.nfd`. To ignore case, pair each capital with its small letter.
+- Only your pairs count. To ignore case, pair each capital with its small letter.
+- To ignore how an accent was typed, pass the pairs through `unicode.nfd`, and compare names by `unicode.nfd(table.skeleton(unicode.nfd(name)))`, as the demo does. Without the outer call, an invisible character between two accents can disguise a name. `clashes` and `explain` don't see that disguise.
 - A skeleton is for comparing and not for showing. If you store skeletons, make them again when the pairs change.
 
 | A table is refused with | If | Such as |

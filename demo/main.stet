@@ -35,12 +35,14 @@ fn Desk.new() -> Desk {
 
 // Returns what to tell the person.
 fn Desk.sign_up(edit self, typed: Str) -> Text {
-  // An accented letter can be typed in two ways, and NFD makes them one.
+  // An accented letter can be typed in several ways, and NFD makes them one. It's needed again for
+  // any accents that an invisible character kept apart.
   name = unicode.nfd(typed)
-  skeleton = @table.skeleton(name)
+  skeleton = unicode.nfd(@table.skeleton(name))
   if @members.get(skeleton) is some(member) {
     if member == name { return "is taken" }
-    pieces = @table.explain(name, member) else panic("their skeletons are equal")
+    pieces = @table.explain(name, member)
+      else return "looks like {member}: its accents are in another order"
     reasons = pieces.filter(piece => piece.left != piece.right).map(piece => "{piece}")
     return "looks like {member}: {reasons.join(", ")}"
   }
