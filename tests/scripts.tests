@@ -31,6 +31,15 @@ test "an error says which range is wrong" {
   expect "{ScriptsError.two_scripts('m', "Latin", "Greek")}" == `"m" is in both Latin and Greek`
 }
 
+test "a message shows how two scripts' names differ, even if it can't be seen" {
+  expect "{ScriptsError.two_scripts('m', "Latin", "Latin\r")}"
+    == `"m" is in both Latin and Latin<U+000D>`
+
+  scripts = Scripts.new([range('a', 'm', "Latin"), range('n', 'z', "L\u{430}tin")])
+  expect scripts.mixing("abz").map(mixing => "{mixing}")
+    == `expected Latin, but "z" is L<U+0430>tin`
+}
+
 type Code = u8 where it < 12
 
 test "ranges are refused only if one is backward or two disagree" (
