@@ -55,6 +55,17 @@ test "an error spells out the characters that can't be told apart" {
     == `"rn" and "<U+1D427>n" can't share a skeleton unless the parts in which they differ are paired too`
 }
 
+test "every message is in printable ASCII, whatever it's about" (
+  table_error: TableError,
+  piece: Piece,
+  scripts_error: ScriptsError,
+  mixing: Mixing,
+) {
+  for message in ["{table_error}", "{piece}", "{scripts_error}", "{mixing}"] {
+    expect message.char_list().all(c => c is ' '..='~')
+  }
+}
+
 test "a character that looks like nothing is left out" {
   table = Table.new([("\u{200b}", ""), ("rn", "m")])
   expect table.clashes("r\u{200b}n", "\u{200b}m")
