@@ -8,10 +8,10 @@ pub data Piece { left: Text, right: Text, skeleton: Text }
 
 pub Piece is Shown {
   fn text(self) -> Text {
-    if @left == @right { return "{spelled_out(@left)} is in both" }
-    if @left.is_empty() or @right.is_empty() { return "{spelled_out(@left + @right)} is invisible" }
+    if @left == @right { return "{quoted(@left)} is in both" }
+    if @left.is_empty() or @right.is_empty() { return "{quoted(@left + @right)} is invisible" }
 
-    "{spelled_out(@left)} looks like {spelled_out(@right)}"
+    "{quoted(@left)} looks like {quoted(@right)}"
   }
 }
 

@@ -33,29 +33,31 @@ pub TableError is Shown {
   fn text(self) -> Text {
     match self {
       :expands_forever(cycle) => {
-        steps = (cycle + cycle.first_items(1)).map(c => spelled_out("{c}"))
+        steps = (cycle + cycle.first_items(1)).map(c => quoted("{c}"))
         "the pairs would expand forever: {steps.join(" -> ")}"
       }
       :conflict((left, right)) => {
-        sides = "{spelled_out(left)} and {spelled_out(right)}"
+        sides = "{quoted(left)} and {quoted(right)}"
         "{sides} can't share a skeleton unless the parts in which they differ are paired too"
       }
       :too_long(c, limit) => {
-        "{spelled_out("{c}")} would expand to more characters than max_expansion, which is {limit}"
+        "{quoted("{c}")} would expand to more characters than max_expansion, which is {limit}"
       }
     }
   }
 }
 
-// Quotes text for a message. Look-alikes can't be told apart by eye, so anything but printable
-// ASCII is written as its code point.
+fn quoted(text: Str) -> Text { "\"{spelled_out(text)}\"" }
+
+// Text for a message. Look-alikes can't be told apart by eye, so anything but printable ASCII is
+// written as its code point.
 fn spelled_out(text: Str) -> Text {
-  var out = "\""
+  var out = ""
   for c in text.chars {
     if c is ' '..='~' { out.push_char(c) } else { out.add("<U+{Int(c).hex(4).upper_ascii()}>") }
   }
 
-  out + "\""
+  out
 }
 
 // Look-alike pairs, settled into one mapping from each character to its final form.

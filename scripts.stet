@@ -24,11 +24,13 @@ pub ScriptsError is Shown {
   fn text(self) -> Text {
     match self {
       :backward_range(range) => {
-        ends = "{spelled_out("{range.first}")} to {spelled_out("{range.last}")}"
-        "the {range.script} range from {ends} ends before it begins"
+        ends = "{quoted("{range.first}")} to {quoted("{range.last}")}"
+        "the {spelled_out(range.script)} range from {ends} ends before it begins"
       }
-      :two_scripts(c, one, other) => "{spelled_out("{c}")} is in both {one} and {other}"
-      :no_such_script(script) => "a mixture has the script {spelled_out(script)}, but no range does"
+      :two_scripts(c, one, other) => {
+        "{quoted("{c}")} is in both {spelled_out(one)} and {spelled_out(other)}"
+      }
+      :no_such_script(script) => "a mixture has the script {quoted(script)}, but no range does"
     }
   }
 }

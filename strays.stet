@@ -10,8 +10,8 @@ pub data Mixing { expected: List<Text>, strays: List<Stray> }
 
 pub Mixing is Shown {
   fn text(self) -> Text {
-    strays = @strays.map(stray => "{spelled_out("{stray.char}")} is {stray.script}")
-    "expected {@expected.join(" or ")}, but {strays.join(", ")}"
+    strays = @strays.map(stray => "{quoted("{stray.char}")} is {spelled_out(stray.script)}")
+    "expected {spelled_out(@expected.join(" or "))}, but {strays.join(", ")}"
   }
 }
 
