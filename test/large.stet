@@ -7,6 +7,7 @@ fn main() {
   timed("Unicode's decompositions", () => check_decompositions(all))
   timed("Unicode's scripts", () => check_scripts(all))
   timed("long chains", () => check_chains(all.last_items(200_000)))
+  timed("a long pair", () => check_long_pair(all.last_items(50_000)))
   timed("long names", () => check_long_names())
 }
 
@@ -69,6 +70,19 @@ fn check_chains(chars: [Char]) {
 
     confirm(is_refused, "a long cycle is refused, and all of it is reported")
   }
+}
+
+fn check_long_pair(chars: [Char]) {
+  pairs: List<Pair> = chars.map(c => ("{c}", "")) + [(Text.from_chars(chars), "")]
+  confirm(settle_promptly(pairs).skeleton(Text.from_chars(chars)) == "", "all are invisible")
+}
+
+// These tables take about a tenth of a second, so the limit leaves room for a slow machine.
+fn settle_promptly(pairs: [Pair], max_expansion: Size = 1_000) -> Table {
+  start = Clock.monotonic()
+  table = Table.new(pairs, max_expansion)
+  confirm(Clock.monotonic() - start < 10s, "a table is settled within 10 s")
+  table
 }
 
 fn check_long_names() {
