@@ -7,7 +7,7 @@ fn main() {
   timed("Unicode's decompositions", () => check_decompositions(all))
   timed("Unicode's scripts", () => check_scripts(all))
   timed("long chains", () => check_chains(all.last_items(200_000)))
-  timed("a long pair", () => check_long_pair(all.last_items(50_000)))
+  timed("pairs of every width", () => check_widths(all.last_items(50_000)))
   timed("long names", () => check_long_names())
 }
 
@@ -72,13 +72,25 @@ fn check_chains(chars: [Char]) {
   }
 }
 
-fn check_long_pair(chars: [Char]) {
-  pairs: List<Pair> = chars.map(c => ("{c}", "")) + [(Text.from_chars(chars), "")]
-  confirm(settle_promptly(pairs).skeleton(Text.from_chars(chars)) == "", "all are invisible")
+// The same characters are cut into many short runs, fewer long ones, or just one. Each run is
+// paired with what it looks like, and is a spelling of "m". None of that may be slow.
+fn check_widths(chars: [Char]) {
+  for look in ["a", ""] {
+    singles: List<Pair> = chars.map(c => ("{c}", look))
+    for width in [2, 250, chars.size] {
+      runs = chars.chunks(width).map(run => Text.from_chars(run))
+      skeleton = look.repeat(width)
+      pairs = singles + runs.map(run => (run, skeleton)) + runs.map(run => ("m", run))
+      for ordered in [pairs, pairs.reversed()] {
+        table = settle_promptly(ordered, max_expansion: width)
+        confirm(table.skeleton("m") == skeleton, "m is spelled as each run is")
+      }
+    }
+  }
 }
 
 // These tables take about a tenth of a second, so the limit leaves room for a slow machine.
-fn settle_promptly(pairs: [Pair], max_expansion: Size = 1_000) -> Table {
+fn settle_promptly(pairs: [Pair], max_expansion: Size) -> Table {
   start = Clock.monotonic()
   table = Table.new(pairs, max_expansion)
   confirm(Clock.monotonic() - start < 10s, "a table is settled within 10 s")
