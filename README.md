@@ -90,4 +90,4 @@ The proofs above rest on these checks in `Table.new`.
 - Which error a table gets, and that the pair in `:conflict` is at fault: once the blamed pairs are dropped the table is sound, and none could be put back. These and exact skeletons are compared with a slow model on tables of up to seven letters. Tables of 500 characters are tried against planted answers and faults.
 - That an explanation's pieces are as small as possible.
 - How a tie between expected scripts is broken, the order in which scripts are listed, and the wording of messages.
-- Large inputs: Unicode's decompositions, a range for every character, chains of 200,000 pairs and names of a million characters each take about a second or less.
+- Large inputs: Unicode's decompositions, a range for every character, chains of 200,000 pairs, a pair of 50,000 characters and names of a million characters each take about a second or less.

@@ -82,7 +82,8 @@ pub spec fn can_be_settled(pairs: [Pair], max_expansion: Int) -> Bool {
   }
 }
 
-type Mentions = Map<Char, Set<Int>>
+// The indexes of the pairs that each character is in, once for each time that it's there.
+type Mentions = Map<Char, List<Int>>
 
 type Sides { shorter: List<Char>, longer: List<Char> }
 
@@ -121,13 +122,15 @@ pub fn settle(pairs: [Pair], max_expansion: Size) -> Forms fails TableError {
 fn invisible_chars(pairs: [Pair]) -> Set<Char> {
   claim all_vanish(pairs, result) and are_the_invisible(pairs, result)
 
-  // For each character not yet found to be invisible, the pairs to look at again if it is.
+  // A pair may be long, so it's only read again when it's down to one visible character.
+  var visible_counts: List<Int> = pairs.map(pair => (pair.0.char_list() + pair.1.char_list()).size)
   var mentions = mentions_in(pairs)
   var invisible = Set<Char>(), pending = List.filled_by(pairs.size, index => index)
   while pending.pop() is some(index) {
     // All that's been found is invisible, and nothing that's still to be found can be missed.
     invariant all_vanish(pairs, invisible) and are_invisible(pairs, invisible)
     invariant are_mentions(pairs, mentions, invisible) and are_pending(pairs, pending, invisible)
+    invariant are_counts(pairs, visible_counts, invisible)
     decreases (mentions.size, pending.size)
 
     pair = pairs.get(index) else panic("only the pairs' indexes are pending")
@@ -137,27 +140,57 @@ fn invisible_chars(pairs: [Pair]) -> Set<Char> {
       proof last_one_is_invisible(pairs, invisible, pair, sides, c)
       spec before = invisible
       invisible.add(c)
-      proof only_mentions_change(pairs, before, invisible, c)
-      pending.extend((mentions.swap_remove(c) else panic("c was visible until now")).keys())
+      proof counts_fall(pairs, before, invisible, c)
+      mentioned = mentions.swap_remove(c) else panic("c was visible until now")
+      pending.extend(count_down(edit visible_counts, mentioned))
     }
   }
 
   invisible
 }
 
-// The indexes of the pairs that each character is in.
+// Takes one off the count at each index, and returns the indexes whose counts came down to 1.
+fn count_down(edit counts: List<Int>, indexes: [Int]) -> List<Int> {
+  claim counts.size == old counts.size
+  claim every at, count in counts {
+    count == (old counts)[at] - times_in(indexes, at)
+      and (count != 1 or (old counts)[at] == 1 or result.has(at))
+  }
+
+  var lone = List<Int>()
+  for done, index in indexes {
+    invariant counts.size == old counts.size
+    invariant every at, count in counts {
+      count == (old counts)[at] - times_in(indexes[..done], at)
+        and (count != 1 or (old counts)[at] == 1 or lone.has(at))
+    }
+
+    edit count = counts.get(index) else panic("only the pairs' indexes are mentioned")
+    if count <= 0 { panic("each mention was counted") }
+    count -= 1
+    if count == 1 { lone.push(index) }
+  }
+
+  lone
+}
+
 fn mentions_in(pairs: [Pair]) -> Mentions {
   claim every at, pair in pairs { is_mentioned(chars_of(pair), at, result) }
 
   var mentions = Mentions()
   for index, pair in pairs {
-    invariant every at in 0..index { is_mentioned(chars_of(pairs[at]), at, mentions) }
+    invariant every at in 0..pairs.size {
+      is_mentioned(chars_before(pairs, index, at), at, mentions)
+    }
 
     for done, c in pair.0.char_list() + pair.1.char_list() {
-      invariant every at in 0..index { is_mentioned(chars_of(pairs[at]), at, mentions) }
+      invariant every at in 0..pairs.size {
+        at == index or is_mentioned(chars_before(pairs, index, at), at, mentions)
+      }
+
       invariant is_mentioned(chars_of(pair)[..done], index, mentions)
 
-      _ = mentions.get_or_insert(c, Set()).add(index)
+      mentions.get_or_insert(c, []).push(index)
     }
   }
 

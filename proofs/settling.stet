@@ -41,16 +41,32 @@ spec fn are_the_invisible(pairs: [Pair], chars: Set<Char>) -> Bool {
   swaps.leaves_none_alone(pairs, chars) and every c: Char { chars.has(c) == is_invisible(pairs, c) }
 }
 
+spec fn times_in<T: Exact>(items: [T], item: T) -> Int { items.count(each => each == item) }
+
+spec fn times_mentioned(mentions: Mentions, c: Char, index: Int) -> Int {
+  if mentions.get(c) is some(indexes) { times_in(indexes, index) } else { 0 }
+}
+
 spec fn is_mentioned(chars: [Char], index: Int, mentions: Mentions) -> Bool {
-  every c in chars { mentions.get(c) is some(indexes) and indexes.has(index) }
+  every c: Char { times_mentioned(mentions, c, index) == times_in(chars, c) }
+}
+
+// The characters of the pair at `at` that have been read, once those before `end` have been.
+spec fn chars_before(pairs: [Pair], end: Int, at: Int) -> [Char] {
+  if at < end and pairs.get(at) is some(pair) { chars_of(pair) } else { [] }
 }
 
 spec fn are_mentions(pairs: [Pair], mentions: Mentions, invisible: Set<Char>) -> Bool {
   every at, pair in pairs {
-    every c in chars_of(pair) {
-      invisible.has(c) or (mentions.get(c) is some(indexes) and indexes.has(at))
+    every c: Char {
+      invisible.has(c) or times_mentioned(mentions, c, at) == times_in(chars_of(pair), c)
     }
   }
+}
+
+spec fn are_counts(pairs: [Pair], counts: [Int], invisible: Set<Char>) -> Bool {
+  counts.size == pairs.size
+    and every at, pair in pairs { counts[at] == swaps.count_outside(invisible, pair) }
 }
 
 // Each pair that would make another character invisible is still to be looked at.
@@ -63,11 +79,24 @@ proof fn sides_have_all_visible(pair: Pair, invisible: Set<Char>, sides: Sides) 
   claim swaps.count_outside(invisible, pair) == sides.shorter.size + sides.longer.size
 }
 
-proof fn only_mentions_change(pairs: [Pair], before: Set<Char>, after: Set<Char>, c: Char) {
+proof fn counts_fall(pairs: [Pair], before: Set<Char>, after: Set<Char>, c: Char) {
   require every other: Char { other == c or after.has(other) == before.has(other) }
+  require after.has(c), not before.has(c)
   claim every pair in pairs {
-    chars_of(pair).has(c) or swaps.count_outside(after, pair) == swaps.count_outside(before, pair)
+    swaps.count_outside(after, pair)
+      == swaps.count_outside(before, pair) - times_in(chars_of(pair), c)
+  } by {
+    count_falls(chars_of(pair), before, after, c)
   }
+}
+
+proof fn count_falls(chars: [Char], before: Set<Char>, after: Set<Char>, c: Char) {
+  require every other: Char { other == c or after.has(other) == before.has(other) }
+  require after.has(c), not before.has(c)
+  claim chars.count(each => not after.has(each))
+    == chars.count(each => not before.has(each)) - times_in(chars, c)
+
+  if chars.size > 0 { count_falls(chars[..chars.size - 1], before, after, c) }
 }
 
 proof fn last_one_is_invisible(
