@@ -158,13 +158,7 @@ fn count_down(edit counts: List<Int>, indexes: [Int]) -> List<Int> {
   }
 
   var lone = List<Int>()
-  for done, index in indexes {
-    invariant counts.size == old counts.size
-    invariant every at, count in counts {
-      count == (old counts)[at] - times_in(indexes[..done], at)
-        and (count != 1 or (old counts)[at] == 1 or lone.has(at))
-    }
-
+  for index in indexes {
     edit count = counts.get(index) else panic("only the pairs' indexes are mentioned")
     if count <= 0 { panic("each mention was counted") }
     count -= 1

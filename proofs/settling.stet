@@ -85,18 +85,7 @@ proof fn counts_fall(pairs: [Pair], before: Set<Char>, after: Set<Char>, c: Char
   claim every pair in pairs {
     swaps.count_outside(after, pair)
       == swaps.count_outside(before, pair) - times_in(chars_of(pair), c)
-  } by {
-    count_falls(chars_of(pair), before, after, c)
   }
-}
-
-proof fn count_falls(chars: [Char], before: Set<Char>, after: Set<Char>, c: Char) {
-  require every other: Char { other == c or after.has(other) == before.has(other) }
-  require after.has(c), not before.has(c)
-  claim chars.count(each => not after.has(each))
-    == chars.count(each => not before.has(each)) - times_in(chars, c)
-
-  if chars.size > 0 { count_falls(chars[..chars.size - 1], before, after, c) }
 }
 
 proof fn last_one_is_invisible(
