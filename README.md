@@ -43,7 +43,7 @@ demo/main.stet is a whole sign-up desk, which keeps its members in a Map by thei
 
 ## Pairs
 - A pair works both ways, and the order of the pairs makes no difference. Pair a character with `""` if it's invisible.
-- Only your pairs count. To ignore case, pair each capital with its small letter.
+- Only your pairs count. To ignore case, pair each capital with its small letter. Those chain too, so with "I" ~ "l", "i" then clashes with "l".
 - To ignore how an accent was typed, pass the pairs through `unicode.nfd`, and compare names by `unicode.nfd(table.skeleton(unicode.nfd(name)))`, as the demo does. Without the outer call, an invisible character between two accents can disguise a name. `clashes` and `explain` don't see that disguise.
 - A skeleton is for comparing and not for showing. If you store skeletons, make them again when the pairs change.
 
@@ -60,7 +60,7 @@ demo/main.stet is a whole sign-up desk, which keeps its members in a Map by thei
 - It refuses a backward range, a character with two scripts, and a mixture with a script that no range has.
 
 ## What's proved
-The proofs are about calls that return or are refused. They take the claims of Stet's own libraries as given.
+The proofs are about calls that return or are refused. They take the claims of Stet's own libraries as given. They cover the text that you pass in, and not any normalizing that you do before or after.
 
 **Skeletons**
 - The skeleton of a skeleton is itself, and two names clash exactly when their skeletons are equal.
@@ -90,4 +90,5 @@ The proofs above rest on these checks in `Table.new`.
 - Which error a table gets, and that the pair in `:conflict` is at fault: once the blamed pairs are dropped the table is sound, and none could be put back. These and exact skeletons are compared with a slow model on tables of up to seven letters. Tables of 500 characters are tried against planted answers and faults.
 - That an explanation's pieces are as small as possible.
 - How a tie between expected scripts is broken, the order in which scripts are listed, and the wording of messages.
-- Large inputs: Unicode's decompositions, a range for every character, chains of 200,000 pairs, a pair of 50,000 characters and names of a million characters each take about a second or less.
+- The demo, and with it the way to normalize names that's shown above.
+- Speed, on large inputs: Unicode's decompositions, a range for every character, chains of 200,000 pairs, a pair of 50,000 characters and names of a million characters each take about a second or less.

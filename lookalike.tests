@@ -87,6 +87,8 @@ test "a longer spelling can't vanish unless its characters do" {
   expect Table.new([("ab", "")]) fails :conflict(("ab", ""))
   expect Table.new([("ab", ""), ("a", "")]).skeleton("abc") == "c"
   expect Table.new([("aa", ""), ("aaa", "")]) fails :conflict(("aa", ""))
+  expect Table.new([("_", "__"), ("__", "")]) fails :expands_forever(['_'])
+  expect Table.new([("_", "__"), ("__", ""), ("_", "")]).skeleton("a__") == "a"
 }
 
 // Pairs "A" with "BB", "B" with "CC" and so on, so that "A" stands for 2^count characters.
