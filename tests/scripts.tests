@@ -118,6 +118,44 @@ test "a misspelled script in a mixture is refused" {
     == `a mixture has the script "Hirigana", but no range does`
 }
 
+// The message that these are refused with, or none if they're accepted.
+fn refusal(ranges: [ScriptRange], mixtures: [List<Text>] = [], neutral: [Text] = []) -> Text? {
+  _ = Scripts.new(ranges, mixtures, neutral) catch error { return "{error}" }
+  none
+}
+
+const latin_ranges: List<ScriptRange> = [
+  range('0', '9', "Common"),
+  range('a', 'z', "Latin"),
+  range('\u{300}', '\u{36f}', "Inherited"),
+]
+
+test "a misspelled neutral script is refused, and the first one is named" {
+  expect refusal(latin_ranges, neutral: ["Common", "Inherted", "Comon"])
+    == `"Inherted" is a neutral script, but no range has it`
+  expect refusal(latin_ranges, neutral: ["common"])
+    == `"common" is a neutral script, but no range has it`
+  expect refusal(latin_ranges, neutral: ["Common\r"])
+    == `"Common<U+000D>" is a neutral script, but no range has it`
+}
+
+test "Common, Inherited and Unknown may be neutral without a range" {
+  ranges = [range('a', 'z', "Latin"), range('0', '9', "Digit")]
+  scripts = Scripts.new(ranges, neutral: ["Digit", "Common", "Inherited", "Unknown"])
+  expect not scripts.is_mixed("anna1я")
+  expect Scripts.new(ranges) succeeds
+  expect Scripts.new(ranges, neutral: []) succeeds
+}
+
+test "any other fault is reported before a misspelled neutral script" {
+  expect refusal(latin_ranges, [["Latin", "Hna"]], ["Comon"])
+    == `a mixture has the script "Hna", but no range does`
+  expect refusal([range('z', 'a', "Latin")], neutral: ["Comon"])
+    == `the Latin range from "z" to "a" ends before it begins`
+  expect refusal(latin_ranges + [range('m', 'm', "Greek")], neutral: ["Comon"])
+    == `"m" is in both Latin and Greek`
+}
+
 fn described(name: Str) -> Text? { sample_scripts().mixing(name).map(mixing => "{mixing}") }
 
 test "the odd characters are pointed out, with their places in bytes" {
