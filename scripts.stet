@@ -61,6 +61,17 @@ pub fn Scripts.new(
     }
   }
 
+  // No script that the caller names is silently one that no character has.
+  claim if succeeds {
+    every mixture in mixtures {
+      every script in mixture { script == unknown_script or result.is_in_use(script) }
+    }
+  }
+
+  claim if succeeds {
+    every script in neutral { is_standard(script) or result.is_in_use(script) }
+  }
+
   // It refuses exactly the faulty ones, and names a real fault.
   claim fails
     == (has_range_fault(ranges)
@@ -177,6 +188,14 @@ pub spec fn is_given(ranges: [ScriptRange], c: Char, script: Str) -> Bool {
 
 pub spec fn is_missing(ranges: [ScriptRange], script: Str) -> Bool {
   script != unknown_script and every range in ranges { range.script != script }
+}
+
+pub spec fn is_standard(script: Str) -> Bool {
+  script == "Common" or script == "Inherited" or script == "Unknown"
+}
+
+pub spec fn Scripts.is_in_use(self, script: Str) -> Bool {
+  any c: Char { @script_of(c) == script }
 }
 
 // Any two of the characters have the same script, unless one of them is neutral.
