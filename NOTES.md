@@ -1,7 +1,6 @@
 # Notes
 
 ## Open questions
-- **Should a misspelled neutral script be refused?** It isn't, since the default names two that the ranges needn't have. So `neutral: ["Comon"]` silently flags every name with a letter and a digit. The alternative is to check any list but the default, as mixtures are checked.
 - **Should a name with nothing visible be flagged?** It isn't. Its skeleton is "", so the first such name clashes with nobody, and callers have to refuse it themselves.
 
 ## Rules that must always hold
@@ -14,6 +13,7 @@
 7. A name in one script, or in a permitted mixture, is never flagged as mixed, and every other name is.
 8. The two texts in a conflict differ, and my pairs lead from each side to its text.
 9. The same pairs give the same skeletons in every version, since people have stored them.
+10. A neutral list is refused exactly when it has a script that isn't "Common", "Inherited" or "Unknown" and that none of my ranges has, unless something else is refused first.
 
 ## Other rules
 - A character's skeleton is its longest spelling, written with the lowest code point of each group of look-alikes.
@@ -25,5 +25,6 @@
 - A character that stands for itself doesn't count against `max_expansion`, so 0 permits invisible characters and no other replacement.
 - An invisible character is a piece of its own in an explanation, unless it's inside a spelling. If both names go on with the same character after a piece, that's the next piece, even if it's invisible.
 - A mixed name is expected to be in the script or mixture that covers most of its characters. A tie goes to a single script, and then to the first in the name or in the list of mixtures.
+- Of several faults in the scripts, a mixture's is reported first, then a range's, and then the neutral list's.
 - Ranges of one script may overlap. A mixture may name "Unknown". Scripts' names are compared exactly.
 - Messages write anything but printable ASCII as a code point, such as `<U+0430>`.

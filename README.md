@@ -36,7 +36,7 @@ demo/main.stet is a whole sign-up desk, which keeps its members in a Map by thei
 | `table.skeleton(name)` | Returns the form that all names which look alike share. |
 | `table.clashes(a, b)` | Says whether two names look alike. |
 | `table.explain(a, b)` | Cuts a clash into its smallest matching pieces. It's none if there's no clash. |
-| `Scripts.new(ranges, mixtures)` | Checks the ranges and mixtures, and prepares them for lookups. |
+| `Scripts.new(ranges, mixtures, neutral)` | Checks the ranges, mixtures and neutral scripts, and prepares them for lookups. |
 | `scripts.is_mixed(name)` | Says whether a name has several scripts that no one mixture permits. |
 | `scripts.mixing(name)` | Returns the expected scripts and each character outside them. It's none if the name isn't mixed. |
 | `scripts.script_of(c)`, `scripts.scripts_in(name)` | Return the script of a character, or the scripts of a name. |
@@ -57,7 +57,13 @@ demo/main.stet is a whole sign-up desk, which keeps its members in a Map by thei
 - "Common" and "Inherited" go with every script, so give those to digits, punctuation and combining marks. To use other names, pass `neutral`.
 - The characters in no range count as one more script, "Unknown". So cover all of each script that you expect, or "Anna" is mixed for want of a range with "A". If you normalize names, cover the marks that come off too, as U+3099 does from "だ".
 - A mixture permits any of its scripts together, but two mixtures don't add up.
-- It refuses a backward range, a character with two scripts, and a mixture with a script that no range has.
+
+| `Scripts.new` refuses with | If |
+|-|-|
+| `:backward_range` | A range ends before it begins |
+| `:two_scripts` | A character is in ranges of two scripts |
+| `:no_such_script` | A mixture has a script that no range has, other than "Unknown" |
+| `:no_such_neutral` | `neutral` has a script that no range has, other than "Common", "Inherited" or "Unknown" |
 
 ## What's proved
 The proofs are about calls that return or are refused. They take the claims of Stet's own libraries as given. They cover the text that you pass in, and not any normalizing that you do before or after.
@@ -75,7 +81,8 @@ The proofs are about calls that return or are refused. They take the claims of S
 - In `:expands_forever`, your pairs lead from each character to visible text that has the next, and at least once to more than that. In `:too_long`, they lead from the character to more visible text than the limit. In `:conflict`, the pair is one of yours.
 
 **Scripts**
-- Ranges and mixtures are refused exactly when they have one of the three faults above, and the error names a real one.
+- Ranges, mixtures and neutral scripts are refused exactly when they have one of the four faults above, and the error names a real one. `:no_such_neutral` names the first such script in the list, and is only given if there's no other fault.
+- Once they're accepted, each script in a mixture or in `neutral` is the script of some character, apart from the names that need no range.
 - A character has the script of the range that you gave it. A name is flagged exactly when it's neither in one script nor within one mixture, leaving neutral characters aside.
 - A mixed name's expected scripts are one script or part of one mixture. The name uses each of them, and no other script or mixture would leave fewer characters out.
 - The characters pointed out are exactly those that are neither neutral nor expected. There's at least one, and each has its right script and place in bytes.

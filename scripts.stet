@@ -19,6 +19,9 @@ pub type ScriptsError =
   // A mixture has this script, which no range has. If it's misspelled or its ranges are missing,
   // the names that the mixture is meant to permit would be flagged.
   | no_such_script(Text)
+  // This is the first neutral script that no range has, and that needs one. If it's misspelled,
+  // the characters that are meant to go with every script would get honest names flagged.
+  | no_such_neutral(Text)
 
 pub ScriptsError is Shown {
   fn text(self) -> Text {
@@ -31,6 +34,7 @@ pub ScriptsError is Shown {
         "{quoted("{c}")} is in both {spelled_out(one)} and {spelled_out(other)}"
       }
       :no_such_script(script) => "a mixture has the script {quoted(script)}, but no range does"
+      :no_such_neutral(script) => "{quoted(script)} is a neutral script, but no range has it"
     }
   }
 }
@@ -46,7 +50,8 @@ pub type Scripts {
 // The ranges may come in any order, and those of one script may overlap.
 //
 // A name may use any of the scripts of one mixture. The `neutral` scripts go with every other, and
-// are for digits, punctuation and combining marks. The default has Unicode's names for those.
+// are for digits, punctuation and combining marks. The default has Unicode's names for those. Any
+// other neutral script has to have a range, unless it's "Unknown".
 pub fn Scripts.new(
   ranges: [ScriptRange],
   mixtures: [List<Text>] = [],
@@ -73,14 +78,17 @@ pub fn Scripts.new(
   }
 
   // It refuses exactly the faulty ones, and names a real fault.
-  claim fails
-    == (has_range_fault(ranges)
-      or mixtures.any(mixture => mixture.any(script => is_missing(ranges, script))))
+  spec has_other_fault = has_range_fault(ranges)
+    or mixtures.any(mixture => mixture.any(script => is_missing(ranges, script)))
+  claim fails == (has_other_fault or neutral.any(script => is_missing_neutral(ranges, script)))
   claim if fails error {
     is_range_fault(ranges, error)
       or (error is :no_such_script(script)
         and is_missing(ranges, script)
         and mixtures.any(mixture => mixture.has(script)))
+      or (error is :no_such_neutral(script)
+        and not has_other_fault
+        and neutral.first_where(each => is_missing_neutral(ranges, each)) == script)
   }
 
   known = Set.of(ranges.map(range => range.script))
@@ -90,7 +98,19 @@ pub fn Scripts.new(
     }
   }
 
-  Scripts { ranges: merged(ranges.sorted_by(range => range.first)), mixtures, neutral }
+  scripts = Scripts { ranges: merged(ranges.sorted_by(range => range.first)), mixtures, neutral }
+  prove not has_other_fault
+  prove every range in ranges { scripts.is_in_use(range.script) } by {
+    prove scripts.script_of(range.first) == range.script
+  }
+
+  for script in neutral {
+    if not known.has(script) and script is not "Common" | "Inherited" | "Unknown" {
+      fail :no_such_neutral(script)
+    }
+  }
+
+  scripts
 }
 
 pub fn Scripts.script_of(self, c: Char) -> Str {
@@ -178,7 +198,7 @@ pub spec fn is_range_fault(ranges: [ScriptRange], error: ScriptsError) -> Bool {
     :backward_range(range) => ranges.has(range) and range.last < range.first
     :two_scripts(c, one, other) =>
       one != other and is_given(ranges, c, one) and is_given(ranges, c, other)
-    :no_such_script(_) => false
+    :no_such_script(_) | :no_such_neutral(_) => false
   }
 }
 
@@ -190,6 +210,11 @@ pub spec fn is_missing(ranges: [ScriptRange], script: Str) -> Bool {
   script != unknown_script and every range in ranges { range.script != script }
 }
 
+pub spec fn is_missing_neutral(ranges: [ScriptRange], script: Str) -> Bool {
+  not is_standard(script) and is_missing(ranges, script)
+}
+
+// These may be neutral without a range.
 pub spec fn is_standard(script: Str) -> Bool {
   script == "Common" or script == "Inherited" or script == "Unknown"
 }

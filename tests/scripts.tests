@@ -131,6 +131,9 @@ const latin_ranges: List<ScriptRange> = [
 ]
 
 test "a misspelled neutral script is refused, and the first one is named" {
+  expect Scripts.new(latin_ranges, neutral: ["Common", "Inherted"]) fails :no_such_neutral(
+    "Inherted"
+  )
   expect refusal(latin_ranges, neutral: ["Common", "Inherted", "Comon"])
     == `"Inherted" is a neutral script, but no range has it`
   expect refusal(latin_ranges, neutral: ["common"])
