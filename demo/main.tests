@@ -18,6 +18,13 @@ test "honest names are welcome, and disguised ones are told why they aren't" {
   ]
 }
 
+test "a name with nothing visible is turned away each time" {
+  var desk = Desk.new()
+  for name in ["\u{200b}", "", "\u{200b}"] { expect desk.sign_up(name) == "has nothing visible" }
+  expect desk.members.is_empty()
+  expect desk.sign_up("anna") == "is welcome"
+}
+
 test "a Hiragana name with a voiced syllable is welcome" {
   var desk = Desk.new()
   expect desk.sign_up("やまだ") == "is welcome"
