@@ -8,6 +8,8 @@ type Desk {
   // Each member's name, by its skeleton, so that one lookup finds any clash.
   members: Map<Text, Text> = Map(),
 }
+  // No member has a name with nothing visible.
+  claim not @members.has("")
 
 fn Desk.new() -> Desk {
   table = Table.new([

@@ -25,6 +25,22 @@ test "a name with nothing visible is turned away each time" {
   expect desk.sign_up("anna") == "is welcome"
 }
 
+// The zero-width space is the only character that the desk takes to be invisible.
+test "a name is told that it has nothing visible exactly when that's so, whoever came before" (
+  names: List<[Letter?; 2]>,
+) {
+  var desk = Desk.new()
+  for letters in names {
+    for size in 0..=letters.size {
+      name = Text.from_chars(letters[..size].map(letter => letter?.char else '\u{200b}'))
+      is_blank = letters[..size].all(letter => letter is none)
+      members = desk.members
+      expect (desk.sign_up(name) == "has nothing visible") == is_blank
+      if is_blank { expect desk.members == members }
+    }
+  }
+}
+
 test "a Hiragana name with a voiced syllable is welcome" {
   var desk = Desk.new()
   expect desk.sign_up("やまだ") == "is welcome"
