@@ -1,7 +1,7 @@
 # Notes
 
 ## Open questions
-- **Should a name with nothing visible be flagged?** It isn't. Its skeleton is "", so the first such name clashes with nobody, and callers have to refuse it themselves.
+None.
 
 ## Rules that must always hold
 1. The skeleton of a skeleton is itself.
@@ -27,4 +27,5 @@
 - A mixed name is expected to be in the script or mixture that covers most of its characters. A tie goes to a single script, and then to the first in the name or in the list of mixtures.
 - Of several faults in the scripts, a mixture's is reported first, then a range's, and then the neutral list's.
 - Ranges of one script may overlap. A mixture may name "Unknown". Scripts' names are compared exactly.
+- The demo answers "has nothing visible" to a name whose skeleton is empty, before any other check.
 - Messages write anything but printable ASCII as a code point, such as `<U+0430>`.

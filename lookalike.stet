@@ -99,7 +99,8 @@ pub fn Table.new(pairs: [Pair], max_expansion: Size = 1_000) -> Table fails Tabl
 }
 
 // Returns the form that a name shares with all that look like it. It's a key to compare or to
-// store, and not something to show: "Bill" may become "Bi11".
+// store, and not something to show: "Bill" may become "Bi11". It's empty if the name has nothing
+// visible, and the caller should turn such a name away.
 pub fn Table.skeleton(self, name: Str) -> Text {
   claim result.char_list() == @reduced(name.char_list())
   claim terminates

@@ -1,4 +1,4 @@
-// A sign-up desk, which turns away names that look like a member's or that mix scripts.
+// A sign-up desk, which turns away names that are blank, look like a member's or mix scripts.
 import lookalike { ScriptRange, Scripts, Table }
 import unicode
 
@@ -41,6 +41,7 @@ fn Desk.sign_up(edit self, typed: Str) -> Text {
   // any accents that an invisible character kept apart.
   name = unicode.nfd(typed)
   skeleton = unicode.nfd(@table.skeleton(name))
+  if skeleton.is_empty() { return "has nothing visible" }
   if @members.get(skeleton) is some(member) {
     if member == name { return "is taken" }
     pieces = @table.explain(name, member)
