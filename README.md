@@ -45,6 +45,8 @@ demo/main.stet is a whole sign-up desk, which keeps its members in a Map by thei
 - A pair works both ways, and the order of the pairs makes no difference. Pair a character with `""` if it's invisible.
 - Only your pairs count. To ignore case, pair each capital with its small letter. Those chain too, so with "I" ~ "l", "i" then clashes with "l".
 - To ignore how an accent was typed, pass the pairs through `unicode.nfd`, and compare names by `unicode.nfd(table.skeleton(unicode.nfd(name)))`, as the demo does. Without the outer call, an invisible character between two accents can disguise a name. `clashes` and `explain` don't see that disguise.
+  - This is only sure where each accent is paired with nothing but `""` and accents of its own combining class, since NFD puts accents in order by class. U+0326 and U+0327 are of different classes. With those paired and U+200B invisible, "e" U+0327 U+0323 and "e" U+0323 U+200B U+0327 get different keys.
+  - Under NFD, "í" ~ "i" is refused as expanding forever, since "í" is then "i" and an accent. To ignore that accent, pair it (U+0301) with `""`, which ignores it on every letter.
 - Turn away a name whose skeleton is empty, as the demo does. It has nothing visible, but it isn't mixed, and the first such name clashes with nobody. This only finds the characters that your pairs make invisible.
 - A skeleton is for comparing and not for showing. If you store skeletons, make them again when the pairs change.
 
@@ -98,5 +100,6 @@ The proofs above rest on these checks in `Table.new`.
 - Which error a table gets, and that the pair in `:conflict` is at fault: once the blamed pairs are dropped the table is sound, and none could be put back. These and exact skeletons are compared with a slow model on tables of up to seven letters. Tables of 500 characters are tried against planted answers and faults.
 - That an explanation's pieces are as small as possible.
 - How a tie between expected scripts is broken, the order in which scripts are listed, and the wording of messages.
-- The demo, and with it the way to normalize names that's shown above. All that's proved of it is that no member is kept under an empty skeleton.
+- The way to normalize names that's shown above, and its limit.
+- The demo. All that's proved of it is that no member is kept under an empty skeleton.
 - Speed, on large inputs: Unicode's decompositions, a range for every character, chains of 200,000 pairs, a pair of 50,000 characters and names of a million characters each take about a second or less.
