@@ -56,6 +56,8 @@ demo/main.stet is a whole sign-up desk, which keeps its members in a Map by thei
 | `:conflict` | Two spellings are paired, but the characters in which they differ aren't | "m" ~ "rn" with "m" ~ "nn", but no "r" ~ "n" |
 | `:too_long` | A character becomes more than `max_expansion` characters, which is 1,000 unless you pass another | 40 pairs that each double the last |
 
+`:conflict(pair, texts)` has the pair at fault, and the text that each of its sides was reduced to, in the same order. In the example above, those are `("m", "nn")` and `("rn", "nn")`.
+
 ## Scripts
 - "Common" and "Inherited" go with every script, so give those to digits, punctuation and combining marks. To use other names, pass `neutral`.
 - The characters in no range count as one more script, "Unknown". So cover all of each script that you expect, or "Anna" is mixed for want of a range with "A". If you normalize names, cover the marks that come off too, as U+3099 does from "だ".
@@ -81,7 +83,7 @@ The proofs are about calls that return or are refused. They take the claims of S
 **Building a table**
 - It always ends. In a table that's accepted, no name clashes with itself plus visible text, so pairs that would expand forever are never accepted. No character is replaced by more than `max_expansion`.
 - It's refused only if no mapping of each character to a final form could give the clashes above within `max_expansion`, while hiding only the characters that NOTES.md calls invisible. So the order of the pairs doesn't decide whether it's accepted. Both leave out a `max_expansion` of 0.
-- In `:expands_forever`, your pairs lead from each character to visible text that has the next, and at least once to more than that. In `:too_long`, they lead from the character to more visible text than the limit. In `:conflict`, the pair is one of yours.
+- In `:expands_forever`, your pairs lead from each character to visible text that has the next, and at least once to more than that. In `:too_long`, they lead from the character to more visible text than the limit. In `:conflict`, the pair is one of yours, the two texts differ, and your pairs lead from each side to its text.
 
 **Scripts**
 - Ranges, mixtures and neutral scripts are refused exactly when they have one of the four faults above, and the error names a real one. `:no_such_neutral` names the first such script in the list, and is only given if there's no other fault.
@@ -97,7 +99,7 @@ The proofs above rest on these checks in `Table.new`.
 
 ## What's only tested
 - That the package's `panic` lines, those checks among them, are never reached.
-- Which error a table gets, and that the pair in `:conflict` is at fault: once the blamed pairs are dropped the table is sound, and none could be put back. These and exact skeletons are compared with a slow model on tables of up to seven letters. Tables of 500 characters are tried against planted answers and faults.
+- Which error a table gets, and that the pair in `:conflict` is at fault: once the blamed pairs are dropped the table is sound, and none could be put back. Also that its texts are reduced all the way, to their skeletons in that sound table. These and exact skeletons are compared with a slow model on tables of up to seven letters. Tables of 500 characters are tried against planted answers and faults.
 - That an explanation's pieces are as small as possible.
 - How a tie between expected scripts is broken, the order in which scripts are listed, and the wording of messages.
 - The way to normalize names that's shown above, and its limit.

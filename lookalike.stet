@@ -23,9 +23,10 @@ pub type TableError =
   // Each of these characters stands for text that has the next one, and the last leads back to the
   // first, with more text on every round.
   | expands_forever(List<Char>)
-  // The two sides of this pair can only be given one skeleton by making characters clash that the
-  // pairs don't say are alike, as "rn" ~ "nn" would "r" and "n".
-  | conflict(Pair)
+  // The two sides of the first pair can only be given one skeleton by making characters clash that
+  // the pairs don't say are alike, as "rn" ~ "nn" would "r" and "n". The second has the text that
+  // each of those sides was reduced to, in the same order.
+  | conflict(Pair, Pair)
   // This character would become more characters than `max_expansion`, which is given with it.
   | too_long(Char, Size)
 
@@ -36,9 +37,10 @@ pub TableError is Shown {
         steps = (cycle + cycle.first_items(1)).map(c => quoted("{c}"))
         "the pairs would expand forever: {steps.join(" -> ")}"
       }
-      :conflict((left, right)) => {
-        sides = "{quoted(left)} and {quoted(right)}"
-        "{sides} can't share a skeleton unless the parts in which they differ are paired too"
+      :conflict(pair, texts) => {
+        var subject = both_quoted(pair)
+        if texts != pair { subject.add(" reduce to {both_quoted(texts)}, which") }
+        "{subject} can't share a skeleton unless the parts in which they differ are paired too"
       }
       :too_long(c, limit) => {
         "{quoted("{c}")} would expand to more characters than max_expansion, which is {limit}"
@@ -48,6 +50,8 @@ pub TableError is Shown {
 }
 
 fn quoted(text: Str) -> Text { "\"{spelled_out(text)}\"" }
+
+fn both_quoted(pair: Pair) -> Text { "{quoted(pair.0)} and {quoted(pair.1)}" }
 
 // Text for a message. Look-alikes can't be told apart by eye, so anything but printable ASCII is
 // written as its code point.
@@ -84,7 +88,12 @@ pub fn Table.new(pairs: [Pair], max_expansion: Size = 1_000) -> Table fails Tabl
     limit == max_expansion and swaps.expands_past(pairs, c, limit)
   }
 
-  claim if fails :conflict(pair) { pairs.has(pair) }
+  claim if fails :conflict(pair, texts) {
+    pairs.has(pair)
+      and texts.0 != texts.1
+      and leads_to(pairs, pair.0.char_list(), texts.0.char_list())
+      and leads_to(pairs, pair.1.char_list(), texts.1.char_list())
+  }
 
   claim terminates
 
@@ -92,7 +101,11 @@ pub fn Table.new(pairs: [Pair], max_expansion: Size = 1_000) -> Table fails Tabl
 
   // Settling uses one spelling of each character, so the others may disagree with it.
   for pair in pairs {
-    if not table.clashes(pair.0, pair.1) { fail TableError.conflict(pair) }
+    if not table.clashes(pair.0, pair.1) {
+      proof settling.leads_to_reduced(pairs, table.forms, pair.0.char_list())
+      proof settling.leads_to_reduced(pairs, table.forms, pair.1.char_list())
+      fail TableError.conflict(pair, (table.skeleton(pair.0), table.skeleton(pair.1)))
+    }
   }
 
   table

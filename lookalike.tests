@@ -38,20 +38,46 @@ test "an endless spelling is found even if it isn't a character's first" {
 }
 
 test "a cycle through two long spellings is refused as a conflict" {
-  expect Table.new([("a", "bc"), ("bc", "ax")]) fails :conflict(("bc", "ax"))
+  expect Table.new([("a", "bc"), ("bc", "ax")]) fails :conflict(("bc", "ax"), ("bc", "bcx"))
 }
 
 test "two spellings are accepted only if their parts look alike too" {
-  expect Table.new([("m", "rn"), ("m", "nn")]) fails :conflict(("m", "nn"))
-  expect Table.new([("oo", "00")]) fails :conflict(("oo", "00"))
+  expect Table.new([("m", "rn"), ("m", "nn")]) fails :conflict(("m", "nn"), ("rn", "nn"))
+  expect Table.new([("oo", "00")]) fails :conflict(("oo", "00"), ("oo", "00"))
   expect Table.new([("m", "rn"), ("m", "nn"), ("r", "n")]).skeleton("m") == "nn"
   expect Table.new([("oo", "00"), ("o", "0")]).clashes("oo", "00")
+}
+
+test "a conflict has the text that each side was reduced to, in the pair's order" {
+  expect Table.new([("m", "rn"), ("м", "m"), ("м", "nn")]) fails :conflict(
+    ("м", "nn"),
+    ("rn", "nn"),
+  )
+  expect Table.new([("m", "rn"), ("nn", "m")]) fails :conflict(("nn", "m"), ("nn", "rn"))
+  expect Table.new([("_", ""), ("o_o", "00")]) fails :conflict(("o_o", "00"), ("oo", "00"))
+}
+
+// The message that these are refused with, or none if they're accepted.
+fn refusal(pairs: [Pair]) -> Text? {
+  _ = Table.new(pairs) catch error { return "{error}" }
+  none
+}
+
+test "a conflict's message gives the reduced texts, unless they're just its sides" {
+  ending = "can't share a skeleton unless the parts in which they differ are paired too"
+  expect refusal([("m", "rn"), ("м", "m"), ("м", "nn")])
+    == `"<U+043C>" and "nn" reduce to "rn" and "nn", which ` + ending
+  expect refusal([("a", "bc"), ("bc", "ax")])
+    == `"bc" and "ax" reduce to "bc" and "bcx", which ` + ending
+  expect refusal([("_", ""), ("o_o", "00")])
+    == `"o_o" and "00" reduce to "oo" and "00", which ` + ending
+  expect refusal([("oo", "00")]) == `"oo" and "00" ` + ending
 }
 
 test "an error spells out the characters that can't be told apart" {
   expect "{TableError.expands_forever(['a', 'а'])}"
     == `the pairs would expand forever: "a" -> "<U+0430>" -> "a"`
-  expect "{TableError.conflict(("rn", "𝐧n"))}"
+  expect "{TableError.conflict(("rn", "𝐧n"), ("rn", "𝐧n"))}"
     == `"rn" and "<U+1D427>n" can't share a skeleton unless the parts in which they differ are paired too`
 }
 
@@ -84,9 +110,9 @@ test "gaining only invisible characters isn't expanding" {
 }
 
 test "a longer spelling can't vanish unless its characters do" {
-  expect Table.new([("ab", "")]) fails :conflict(("ab", ""))
+  expect Table.new([("ab", "")]) fails :conflict(("ab", ""), ("ab", ""))
   expect Table.new([("ab", ""), ("a", "")]).skeleton("abc") == "c"
-  expect Table.new([("aa", ""), ("aaa", "")]) fails :conflict(("aa", ""))
+  expect Table.new([("aa", ""), ("aaa", "")]) fails :conflict(("aa", ""), ("aa", ""))
   expect Table.new([("_", "__"), ("__", "")]) fails :expands_forever(['_'])
   expect Table.new([("_", "__"), ("__", ""), ("_", "")]).skeleton("a__") == "a"
 }

@@ -104,7 +104,7 @@ pub fn settle(pairs: [Pair], max_expansion: Size) -> Forms fails TableError {
     limit == max_expansion and swaps.expands_past(pairs, c, limit)
   }
 
-  claim never fails :conflict(_)
+  claim never fails :conflict(_, _)
   claim if max_expansion > 0 and can_be_settled(pairs, max_expansion) {
     succeeds and satisfies(pairs, result)
   }

@@ -131,8 +131,9 @@ test "the one conflicting pair in a large table is the one that's blamed" (seed:
   if skeleton_of(left) == skeleton_of(right) { return }
   wrong = (planted.spelling(left), planted.spelling(right))
 
-  _ = Table.new(planted.pairs_with(wrong)) catch :conflict(pair) {
+  _ = Table.new(planted.pairs_with(wrong)) catch :conflict(pair, texts) {
     expect pair == wrong
+    expect texts == (skeleton_of(left), skeleton_of(right))
     return
   }
 

@@ -91,20 +91,25 @@ fn expect_real_cycle(links: [Pair], cycle: [Char]) {
 }
 
 // Dropping each pair that's blamed leaves a sound table, which none of them could be put back into.
+// A conflict's texts are the skeletons of its sides in that table.
 fn expect_conflicts_at_fault(pairs: [Pair]) {
-  var kept = copy pairs, blamed = List<Pair>()
-  while conflict_in(kept) is some(pair) {
+  var kept = copy pairs, blamed = List<(Pair, Pair)>()
+  while conflict_in(kept) is some((pair, texts)) {
     expect kept.has(pair)
     kept.retain(other => other != pair)
-    blamed.push(pair)
+    blamed.push((pair, texts))
   }
 
-  expect solve(kept) is not none
-  for pair in blamed { expect solve(kept + [pair]) is none }
+  steps = solve(kept) else panic("the pairs that weren't blamed have no solution")
+  letters = letters_of(pairs)
+  for (pair, texts) in blamed {
+    expect solve(kept + [pair]) is none
+    expect texts == (model_skeleton(steps, letters, pair.0), model_skeleton(steps, letters, pair.1))
+  }
 }
 
-fn conflict_in(pairs: [Pair]) -> Pair? {
-  _ = Table.new(pairs) catch :conflict(pair) { return pair }
+fn conflict_in(pairs: [Pair]) -> (Pair, Pair)? {
+  _ = Table.new(pairs) catch :conflict(pair, texts) { return (pair, texts) }
   none
 }
 
@@ -114,8 +119,8 @@ fn expect_right_error(pairs: [Pair], max_expansion: Size, error: TableError) {
   expect (error is :expands_forever(_)) == has_cycle
   match error {
     :expands_forever(cycle) => expect_real_cycle(links, cycle)
-    :conflict(pair) => {
-      expect conflict_in(pairs) == pair
+    :conflict(pair, texts) => {
+      expect conflict_in(pairs) == (pair, texts)
       expect_conflicts_at_fault(pairs)
     }
     :too_long(c, limit) => expect limit == max_expansion and longest_expansion(links, c) > limit
