@@ -69,6 +69,14 @@ fn check_chains(chars: [Char]) {
     }
 
     confirm(is_refused, "a long cycle is refused, and all of it is reported")
+    shows_cause = {
+      _ = Table.new([(first, "rn")] + pairs + [(last, "nn")])
+      false
+    } catch :conflict(pair, texts) {
+      pair == (last, "nn") and texts == ("rn", "nn")
+    }
+
+    confirm(shows_cause, "a conflict shows the spelling at the far end of a chain")
   }
 }
 
