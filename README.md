@@ -56,7 +56,7 @@ demo/main.stet is a whole sign-up desk, which keeps its members in a Map by thei
 | `:conflict` | Two spellings are paired, but the characters in which they differ aren't | "m" ~ "rn" with "m" ~ "nn", but no "r" ~ "n" |
 | `:too_long` | A character becomes more than `max_expansion` characters, which is 1,000 unless you pass another | 40 pairs that each double the last |
 
-`:conflict(pair, texts)` has the pair at fault, and the text that each of its sides was reduced to, in the same order. In the example above, those are `("m", "nn")` and `("rn", "nn")`.
+`:conflict(pair, texts)` has the pair at fault, and the text that each of its sides was reduced to, in the same order. For "m" ~ "rn" with "m" ~ "nn", those are `("m", "nn")` and `("rn", "nn")`.
 
 ## Scripts
 - "Common" and "Inherited" go with every script, so give those to digits, punctuation and combining marks. To use other names, pass `neutral`.
@@ -101,6 +101,7 @@ The proofs above rest on these checks in `Table.new`.
 - That the package's `panic` lines, those checks among them, are never reached.
 - Which error a table gets, and that the pair in `:conflict` is at fault: once the blamed pairs are dropped the table is sound, and none could be put back. Also that its texts are reduced all the way, to their skeletons in that sound table. These and exact skeletons are compared with a slow model on tables of up to seven letters. Tables of 500 characters are tried against planted answers and faults.
 - That an explanation's pieces are as small as possible.
+- That a mixture's fault is reported before a range's.
 - How a tie between expected scripts is broken, the order in which scripts are listed, and the wording of messages.
 - The way to normalize names that's shown above, and its limit.
 - The demo. All that's proved of it is that no member is kept under an empty skeleton.

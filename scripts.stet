@@ -66,7 +66,7 @@ pub fn Scripts.new(
     }
   }
 
-  // No script that the caller names is silently one that no character has.
+  // A misspelling is never accepted: each script that needs a range is some character's script.
   claim if succeeds {
     every mixture in mixtures {
       every script in mixture { script == unknown_script or result.is_in_use(script) }
@@ -99,6 +99,8 @@ pub fn Scripts.new(
   }
 
   scripts = Scripts { ranges: merged(ranges.sorted_by(range => range.first)), mixtures, neutral }
+
+  // Only the neutral list can still be at fault, and no range is empty.
   prove not has_other_fault
   prove every range in ranges { scripts.is_in_use(range.script) } by {
     prove scripts.script_of(range.first) == range.script

@@ -130,6 +130,10 @@ const latin_ranges: List<ScriptRange> = [
   range('\u{300}', '\u{36f}', "Inherited"),
 ]
 
+test "a mixture's fault is reported before a range's" {
+  expect Scripts.new([range('z', 'a', "Latin")], [["Hna"]]) fails :no_such_script("Hna")
+}
+
 test "a misspelled neutral script is refused, and the first one is named" {
   expect Scripts.new(latin_ranges, neutral: ["Common", "Inherted"]) fails :no_such_neutral(
     "Inherted"
