@@ -57,6 +57,8 @@ proof fn nothing_is_endless(pairs: [Pair], solution: Forms, cycle: [Char]) {
     } by {
       // A longer spelling would make the weight drop here, and it can't rise on the way round.
       part_is_lighter(pairs, solution, c, swaps.next_in(cycle, at), 2)
+
+      // The way round is in two parts, one on each side of this step.
       weights_fall(solution, cycle, 0, at)
       if at + 1 < cycle.size { weights_fall(solution, cycle, at + 1, cycle.size - 1) }
     }

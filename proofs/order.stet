@@ -53,6 +53,8 @@ proof fn no_worse_than_another(pairs: [Pair], one: Table, other: Table, chars: [
 
   spelling = other.reduced(chars)
   settling.leads_to_reduced(pairs, other.forms, chars)
+
+  // The other table leaves nothing to replace, so nothing in its skeleton is invisible.
   settling.nothing_is_left(other.forms, chars)
   prove every c in spelling { one.reduced([c]) != [] } by {
     settling.clash_is_chain(pairs, other.forms, [c], [])

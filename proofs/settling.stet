@@ -151,6 +151,8 @@ proof fn link_follows(pairs: [Pair], invisible: Set<Char>, pair: Pair, sides: Si
   swaps.one_swap(pairs, left, right)
   swaps.backward(pairs, left, without(invisible, left))
   swaps.onward(pairs, left, right, without(invisible, right))
+
+  // Those join up into one chain.
   swaps.onward(pairs, without(invisible, left), left, without(invisible, right))
 }
 
@@ -228,7 +230,11 @@ proof fn union_is_alike(
       } else {
         // Here it crosses the other way.
         swaps.backward(pairs, [a], [b])
+
+        // It goes from c to b, and over the link to a.
         swaps.onward(pairs, [c], [b], [a])
+
+        // From there it goes on to d.
         swaps.onward(pairs, [c], [a], [d])
       }
     }
@@ -296,6 +302,7 @@ proof fn cycle_is_endless(pairs: [Pair], replacements: [Replacement], cycle: [Ch
   } by {
     next = swaps.next_in(cycle, at)
     if replacements.first_where(step => step.from == c and step.to.has(next)) is some(step) {
+      // The replacement that made this edge is the spelling.
       swaps.spelling_has(pairs, c, swaps.Spelling { chars: step.to }, next)
     }
   }

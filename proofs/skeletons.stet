@@ -68,6 +68,8 @@ pub proof fn nothing_expands_forever(
 
   // The sizes leave no room for characters on either side, and text with none is empty.
   same_chars(table.skeleton(before), "")
+
+  // The same goes for the other side.
   same_chars(table.skeleton(after), "")
 }
 

@@ -54,6 +54,7 @@ proof fn most_is_likeliest(
     prove are_distinct(best) and every script in best { used.has(script) }
   }
 
+  // The first choice covers some character, so the best one does too.
   prove total_in(counts, choices[0]) > 0 by { counts_cover(scripts, chars, counts, choices[0]) }
   counts_cover(scripts, chars, counts, best)
   prove every c in chars {
