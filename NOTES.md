@@ -14,6 +14,10 @@ None.
 8. The two texts in a conflict differ, and my pairs lead from each side to its text.
 9. The same pairs give the same skeletons in every version, since people have stored them.
 10. A neutral list is refused exactly when it has a script that isn't "Common", "Inherited" or "Unknown" and that none of my ranges has, unless something else is refused first.
+11. No two members of a register ever collide, and none is blank or mixed, whatever is done to the register.
+12. A name is welcome exactly when it isn't blank or mixed and collides with no member or reserved name.
+13. A register changes no answer of a table or of scripts. Its capitals and its NFD are its own.
+14. Signing up, finding, removing, reserving and releasing don't slow down as a register grows.
 
 ## Other rules
 - A character's skeleton is its longest spelling, written with the lowest code point of each group of look-alikes.
@@ -27,5 +31,10 @@ None.
 - A mixed name is expected to be in the script or mixture that covers most of its characters. A tie goes to a single script, and then to the first in the name or in the list of mixtures.
 - Of several faults in the scripts, a mixture's is reported first, then a range's, and then the neutral list's.
 - Ranges of one script may overlap. A mixture may name "Unknown". Scripts' names are compared exactly.
-- The demo answers "has nothing visible" to a name whose skeleton is empty, before any other check.
+- A register's refusal of pairs gives them in NFD, and not as they were passed.
+- A name's capitals are Unicode's full uppercase, in no particular language. That goes for its first capital too, so "ǆ" begins as "Ǆ" and not "ǅ". The first character counts even if it's invisible or isn't a letter.
+- Only the form as typed decides whether a name is blank. If another form's key is empty, it looks like any other form with an empty key.
+- Where accents have to be put in order, the pieces are still as small as they can be, so an accent that's already in its place is a piece of its own. Each piece's `skeleton` is then in NFD.
+- A name that's released and reserved again is the latest. A member who's turned away by a move, and whose name was reserved already, keeps that place in the list.
+- The demo answers "has nothing visible" to a blank name.
 - Messages write anything but printable ASCII as a code point, such as `<U+0430>`.
