@@ -12,7 +12,7 @@ import unicode
 import ./settling
 import ./swaps { leads_to }
 
-part explaining, scripts, strays, proofs/skeletons, proofs/order, proofs/strays
+part explaining, scripts, strays, collisions, proofs/skeletons, proofs/order, proofs/strays
 
 // Two pieces of text that look alike. It doesn't matter which comes first. A character that's
 // paired with "" is invisible, and is left out of skeletons.

@@ -86,8 +86,9 @@ test "every message is in printable ASCII, whatever it's about" (
   piece: Piece,
   scripts_error: ScriptsError,
   mixing: Mixing,
+  collision: Collision,
 ) {
-  for message in ["{table_error}", "{piece}", "{scripts_error}", "{mixing}"] {
+  for message in ["{table_error}", "{piece}", "{scripts_error}", "{mixing}", "{collision}"] {
     expect message.char_list().all(c => c is ' '..='~')
   }
 }
