@@ -46,9 +46,54 @@ fn Table.collision(self, newcomer: Str, name: Str) -> Collision? {
   for left in name_forms(newcomer) {
     at = keys.find(@key(left)) else continue
     right = forms[at]
-    pieces = @explain(left, right) else [Piece { left, right, skeleton: keys[at] }]
+    pieces = @explain(left, right) else @explain_reordered(left, right)
     return Collision { name, forms: (left, right), pieces }
   }
 
   none
+}
+
+// Cuts two forms that have the same key, but different skeletons, into their smallest pieces.
+//
+// Both the forms and a register's pairs are in NFD, so the skeletons have the same characters, and
+// differ only in the order of some accents. They can be cut wherever they've had the same ones.
+fn Table.explain_reordered(self, left: Str, right: Str) -> List<Piece> {
+  lefts = left.char_list()
+  rights = right.char_list()
+  var pieces = List<Piece>(), left_at: Size = 0, right_at: Size = 0
+  while left_at < lefts.size or right_at < rights.size {
+    (left_size, right_size) = @first_reordered_sizes(lefts[left_at..], rights[right_at..])
+    piece = @piece_of(lefts[left_at..][..left_size], rights[right_at..][..right_size])
+    pieces.push(Piece { ..piece, skeleton: unicode.nfd(piece.skeleton) })
+    left_at += left_size
+    right_at += right_size
+  }
+
+  pieces
+}
+
+// Like `first_piece_sizes`, but the piece goes on until neither side has a character to spare.
+fn Table.first_reordered_sizes(self, left: [Char], right: [Char]) -> (Size, Size) {
+  if left.first() is some(c) and right.first() == c { return (1, 1) }
+  if left.first() is some(c) and @form_size(c) == 0 { return (1, 0) }
+  if right.first() is some(c) and @form_size(c) == 0 { return (0, 1) }
+
+  // How many more of each character the left side's skeleton has had, where that isn't 0.
+  var surplus = Map<Char, Int>()
+  var left_size: Size = 0, right_size: Size = 0, left_lead = 0
+  loop {
+    is_left = left_lead <= 0
+    c = (if is_left { left.get(left_size) } else { right.get(right_size) })
+      else panic("the two skeletons have the same characters")
+    if is_left { left_size += 1 } else { right_size += 1 }
+
+    change = if is_left { 1 } else { -1 }
+    for part in @reduce([c]) {
+      left_lead += change
+      count = (surplus.get(part) else 0) + change
+      if count == 0 { surplus.swap_remove(part) } else { surplus[part] = count }
+    }
+
+    if surplus.is_empty() { return (left_size, right_size) }
+  }
 }
