@@ -9,10 +9,18 @@ pub module
 must only panic explicitly
 
 import unicode
+import ./roll { Roll }
 import ./settling
 import ./swaps { leads_to }
 
-part explaining, scripts, strays, collisions, proofs/skeletons, proofs/order, proofs/strays
+part explaining
+part scripts
+part strays
+part collisions
+part register
+part proofs/skeletons
+part proofs/order
+part proofs/strays
 
 // Two pieces of text that look alike. It doesn't matter which comes first. A character that's
 // paired with "" is invisible, and is left out of skeletons.
@@ -68,11 +76,14 @@ fn spelled_out(text: Str) -> Text {
 pub type Table { forms: settling.Forms }
   claim settling.is_settled(@forms) and settling.is_lowest(@forms)
 
+const default_max_expansion = 1_000
+
 // Settles the pairs, whose order makes no difference to any skeleton.
 //
 // `max_expansion` is the most characters that one may turn into. Without it, 40 pairs that each
 // double the last would come to an end in theory, but fill any machine's memory first.
-pub fn Table.new(pairs: [Pair], max_expansion: Size = 1_000) -> Table fails TableError {
+pub fn Table.new(pairs: [Pair], max_expansion: Size = default_max_expansion) -> Table
+    fails TableError {
   claim if succeeds {
     every pair in pairs { result.clashes(pair.0, pair.1) }
   }

@@ -86,9 +86,9 @@ test "every message is in printable ASCII, whatever it's about" (
   piece: Piece,
   scripts_error: ScriptsError,
   mixing: Mixing,
-  collision: Collision,
+  answer: Answer,
 ) {
-  for message in ["{table_error}", "{piece}", "{scripts_error}", "{mixing}", "{collision}"] {
+  for message in ["{table_error}", "{piece}", "{scripts_error}", "{mixing}", "{answer}"] {
     expect message.char_list().all(c => c is ' '..='~')
   }
 }

@@ -1,0 +1,115 @@
+import lookalike { Answer, Mixing, Pair, Piece, Register, Stray }
+import ./sample { usual_pairs, usual_scripts }
+
+// A register that has welcomed each of these names.
+fn register_of(names: [Text], pairs: [Pair] = usual_pairs) -> Register {
+  var register = Register.new(pairs, usual_scripts())
+  for name in names { expect register.sign_up(name) == :welcome }
+  register
+}
+
+// Each member that the answer has a look-alike of, and then the two forms that matched.
+fn matches(answer: Answer) -> List<(Text, Text, Text)> {
+  :looks_like(collisions) = answer else return []
+  collisions.map(collision => (collision.name, collision.forms.0, collision.forms.1))
+}
+
+fn pieces(answer: Answer) -> List<Piece> {
+  :looks_like([collision]) = answer else panic("the name looks like one member")
+  collision.pieces
+}
+
+test "a register sees through capitals" {
+  var register = register_of(["paypal"])
+  expect register.sign_up("PAYPAL") == :taken("paypal")
+  expect matches(register.sign_up("paypaI")) == [("paypal", "paypaI", "paypal")]
+  answer = register.sign_up("PaypaI")
+  expect matches(answer) == [("paypal", "PaypaI", "Paypal")]
+  expect pieces(answer).size == 6
+  expect pieces(answer).last() == Piece { left: "I", right: "l", skeleton: "1" }
+  expect register.sign_up("google") == :welcome
+  expect matches(register.sign_up("g00gle")) == [("google", "G00GLE", "GOOGLE")]
+  expect register.ask("PayPaI") == :welcome
+  expect register.members() == ["paypal", "google"]
+}
+
+test "other capitals are only seen through if a member typed them" {
+  expect matches(register_of(["PayPal"]).ask("PayPaI")) == [("PayPal", "PayPaI", "PayPal")]
+}
+
+test "a name can look like two members, and a look-alike neither finds nor removes one" {
+  var register = register_of(["paypai", "paypal"])
+  expect matches(register.sign_up("paypa1"))
+    == [("paypai", "PAYPA1", "PAYPAI"), ("paypal", "paypa1", "paypal")]
+  expect register.find("paypa1") is none
+  expect register.remove("paypa1") is none
+  expect register.find("PAYPAI") == "paypai"
+  expect register.remove("PAYPAI") == "paypai"
+  expect matches(register.sign_up("paypa1")) == [("paypal", "paypa1", "paypal")]
+  expect register.sign_up("paypai") == :welcome
+  expect register.members() == ["paypal", "paypai"]
+}
+
+test "collisions don't chain through capitals" {
+  pairs = usual_pairs + [("\u{443}", "y"), ("Y", "\u{3a5}"), ("\u{3c5}", "u")]
+  var register = register_of(["mary", "maru", "mail", "mall"], pairs)
+  expect register.sign_up("maIl") == :taken("mail")
+  expect matches(register.sign_up("mar\u{443}")) == [("mary", "mar\u{443}", "mary")]
+}
+
+test "a member is kept as typed, and is taken however it's spelled" {
+  var register = register_of(["Jos\u{e9}"])
+  expect register.sign_up("JOSE\u{301}") == :taken("Jos\u{e9}")
+  expect register.sign_up("jose") == :welcome
+  expect register.sign_up("straße") == :welcome
+  expect register.sign_up("STRASSE") == :taken("straße")
+  expect register.members() == ["Jos\u{e9}", "jose", "straße"]
+}
+
+test "mixed and blank names are turned away" {
+  var register = register_of([])
+  strays: List<Stray> = [Stray { at: 3, char: '\u{430}', script: "Cyrillic" }]
+  expect register.sign_up("\u{e9}b\u{430}") == :mixed(Mixing { expected: ["Latin"], strays })
+  expect register.sign_up("\u{200b}") == :blank
+  expect register.sign_up("") == :blank
+  expect register.members().is_empty()
+}
+
+test "only the form as typed makes a name blank, though others with no key look alike" {
+  var register = register_of(["A"], [("a", ""), ("b", "")])
+  expect register.sign_up("a") == :blank
+  expect register.find("a") == "A" and register.find("") is none
+  expect matches(register.sign_up("B")) == [("A", "b", "a")]
+}
+
+test "pairs are refused as a table would refuse them in NFD" {
+  scripts = usual_scripts()
+  expect Register.new([("\u{ed}", "i")], scripts) fails :expands_forever(['i'])
+  expect Register.new([("\u{e9}", "oo")], scripts) fails :conflict(
+    ("e\u{301}", "oo"),
+    ("e\u{301}", "oo"),
+  )
+  expect Register.new([("q", "\u{e9}")], scripts, max_expansion: 1) fails :too_long('q', 1)
+  expect Register.new([("q", "x".repeat(1_001))], scripts) fails :too_long('q', 1_000)
+}
+
+test "an invisible character between two accents is explained" {
+  var register = register_of(["e\u{323}\u{301}x"])
+  disguise = "e\u{301}\u{200b}\u{323}x"
+  answer = register.sign_up(disguise)
+  expect matches(answer) == [("e\u{323}\u{301}x", disguise, "e\u{323}\u{301}x")]
+  expect pieces(answer).map(piece => (piece.left, piece.right))
+    == [("e", "e"), ("\u{301}\u{200b}\u{323}", "\u{323}\u{301}"), ("x", "x")]
+}
+
+test "an answer is put into words" {
+  register = register_of(["abi", "abl", "\u{e9}"])
+  expect ["", "E\u{301}", "ab1", "b\u{430}", "x"].map(name => "{register.ask(name)}") == [
+    "has nothing visible",
+    `is taken by "<U+00E9>"`,
+    `looks like "abi" (in "AB1" and "ABI", "1" looks like "I")`
+      + ` and "abl" (in "ab1" and "abl", "1" looks like "l")`,
+    `mixes scripts: expected Latin, but "<U+0430>" is Cyrillic`,
+    "is welcome",
+  ]
+}

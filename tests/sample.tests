@@ -1,0 +1,25 @@
+// The pairs and scripts that the tests of registers share.
+import lookalike { Pair, ScriptRange, Scripts }
+
+pub const usual_pairs: List<Pair> = [
+  ("rn", "m"),
+  ("I", "l"),
+  ("l", "1"),
+  ("0", "O"),
+  ("\u{430}", "a"),
+  ("\u{200b}", ""),
+]
+
+pub fn usual_scripts(mixtures: [List<Text>] = []) -> Scripts {
+  ranges = [
+    ScriptRange { first: '0', last: '9', script: "Common" },
+    ScriptRange { first: '\u{200b}', last: '\u{200b}', script: "Common" },
+    ScriptRange { first: 'A', last: 'Z', script: "Latin" },
+    ScriptRange { first: 'a', last: 'z', script: "Latin" },
+    ScriptRange { first: '\u{c0}', last: '\u{24f}', script: "Latin" },
+    ScriptRange { first: '\u{300}', last: '\u{36f}', script: "Inherited" },
+    ScriptRange { first: '\u{400}', last: '\u{4ff}', script: "Cyrillic" },
+  ]
+
+  Scripts.new(ranges, mixtures)
+}
