@@ -10,6 +10,8 @@ pub type Answer =
   | taken(Text)
   // The name collides with these members, oldest first.
   | looks_like(List<Collision>)
+  // This is the earliest reserved name that it collides with.
+  | reserved(Collision)
   // The name mixes scripts. The places are in the name as it was typed.
   | mixed(Mixing)
   | welcome
@@ -21,14 +23,15 @@ pub Answer is Shown {
       :blank => "has nothing visible"
       :taken(member) => "is taken by {quoted(member)}"
       :looks_like(collisions) => "looks like {collisions.map(each => "{each}").join(" and ")}"
+      :reserved(collision) => "is reserved for {collision}"
       :mixed(mixing) => "mixes scripts: {mixing}"
       :welcome => "is welcome"
     }
   }
 }
 
-// Members, each kept as it was typed.
-pub type Register { table: Table, scripts: Scripts, member_roll: Roll }
+// Members and reserved names, each kept as it was typed.
+pub type Register { table: Table, scripts: Scripts, member_roll: Roll, reserved_roll: Roll }
 
 // Makes an empty register. It refuses the pairs as `Table.new` would refuse them in NFD.
 pub fn Register.new(
@@ -37,7 +40,7 @@ pub fn Register.new(
   max_expansion: Size = default_max_expansion,
 ) -> Register fails TableError {
   table = Table.new(in_nfd(pairs), max_expansion)
-  Register { table, scripts, member_roll: Roll.new() }
+  Register { table, scripts, member_roll: Roll.new(), reserved_roll: Roll.new() }
 }
 
 fn in_nfd(pairs: [Pair]) -> List<Pair> {
@@ -65,6 +68,10 @@ fn Register.answer_to(self, name: Str, keys: [Text]) -> Answer {
     return :looks_like(members.map(member => @explained(name, member)))
   }
 
+  if @reserved_roll.firsts_with(keys).first() is some(reserved) {
+    return :reserved(@explained(name, reserved))
+  }
+
   if @scripts.mixing(name) is some(mixing) { return :mixed(mixing) }
   :welcome
 }
@@ -90,3 +97,13 @@ pub fn Register.remove(edit self, name: Str) -> Text? {
   _ = @member_roll.remove(member)
   member
 }
+
+// Keeps newcomers from any name that collides with this one. It may be any text, and no member is
+// affected. Reserving it again changes nothing.
+pub fn Register.reserve(edit self, name: Str) { @reserved_roll.add(name, @table.keys_of(name)) }
+
+// The reserved names, earliest first.
+pub fn Register.reserved(self) -> List<Text> { @reserved_roll.names() }
+
+// Releases the reserved name that has exactly this text. It returns false if there's none.
+pub fn Register.release(edit self, name: Str) -> Bool { @reserved_roll.remove(name) }

@@ -103,13 +103,56 @@ test "an invisible character between two accents is explained" {
 }
 
 test "an answer is put into words" {
-  register = register_of(["abi", "abl", "\u{e9}"])
-  expect ["", "E\u{301}", "ab1", "b\u{430}", "x"].map(name => "{register.ask(name)}") == [
+  var register = register_of(["abi", "abl", "\u{e9}"])
+  register.reserve("root")
+  expect ["", "E\u{301}", "ab1", "root", "b\u{430}", "x"].map(name => "{register.ask(name)}") == [
     "has nothing visible",
     `is taken by "<U+00E9>"`,
     `looks like "abi" (in "AB1" and "ABI", "1" looks like "I")`
       + ` and "abl" (in "ab1" and "abl", "1" looks like "l")`,
+    `is reserved for "root" (both can be written "root")`,
     `mixes scripts: expected Latin, but "<U+0430>" is Cyrillic`,
     "is welcome",
   ]
+}
+
+// The reserved name that the answer gives, and then the two forms that matched.
+fn reservation(answer: Answer) -> (Text, Text, Text)? {
+  :reserved(collision) = answer else return none
+  (collision.name, collision.forms.0, collision.forms.1)
+}
+
+test "a name is blocked until everything that it collides with is gone" {
+  var register = register_of(["anna"])
+  for name in ["admin", "Adrnin", "admin", "ANNA"] { register.reserve(name) }
+  expect register.reserved() == ["admin", "Adrnin", "ANNA"]
+  expect register.members() == ["anna"]
+  expect register.sign_up("Anna") == :taken("anna")
+  expect reservation(register.sign_up("ADMIN")) == ("admin", "ADMIN", "ADMIN")
+  expect not register.release("ADMIN")
+  expect register.release("admin")
+  expect reservation(register.sign_up("ADMIN")) == ("Adrnin", "admin", "adrnin")
+  expect register.release("Adrnin")
+  expect register.sign_up("ADMIN") == :welcome
+  expect register.remove("anna") == "anna"
+  expect reservation(register.sign_up("Anna")) == ("ANNA", "Anna", "Anna")
+}
+
+test "any text can be reserved, and it's released only by its exact text" {
+  var register = register_of([])
+  for name in ["", "b\u{430}nk", "\u{e9}", "e\u{301}"] { register.reserve(name) }
+  expect register.ask("") == :blank
+  expect reservation(register.ask("b\u{430}nk"))?.0 == "b\u{430}nk"
+  expect register.find("\u{e9}") is none
+  expect register.release("e\u{301}") and not register.release("e\u{301}")
+  expect register.reserved() == ["", "b\u{430}nk", "\u{e9}"]
+}
+
+test "the earliest reserved name is given, whichever form matches it" {
+  var register = register_of([])
+  for name in ["paypai", "paypal"] { register.reserve(name) }
+  expect reservation(register.ask("paypa1")) == ("paypai", "PAYPA1", "PAYPAI")
+  expect register.release("paypai")
+  register.reserve("paypai")
+  expect reservation(register.ask("paypa1")) == ("paypal", "paypa1", "paypal")
 }
