@@ -107,3 +107,31 @@ pub fn Register.reserved(self) -> List<Text> { @reserved_roll.names() }
 
 // Releases the reserved name that has exactly this text. It returns false if there's none.
 pub fn Register.release(edit self, name: Str) -> Bool { @reserved_roll.remove(name) }
+
+// A member who wasn't kept by a move to new rules, and the answer that they got.
+pub data TurnedAway { name: Text, answer: Answer }
+
+pub TurnedAway is Shown {
+  fn text(self) -> Text { "{quoted(@name)} {@answer}" }
+}
+
+// Returns a register with new rules, and the members that those turn away, oldest first. Each
+// member is tried against the older ones that were kept. The reserved names carry over, and the
+// names that were turned away are reserved after them, so that no stranger takes one.
+pub fn Register.moved_to(
+  self,
+  pairs: [Pair],
+  take scripts: Scripts,
+  max_expansion: Size = default_max_expansion,
+) -> (Register, List<TurnedAway>) fails TableError {
+  var moved = Register.new(pairs, scripts, max_expansion), report = List<TurnedAway>()
+  for name in @members() {
+    answer = moved.sign_up(name)
+    if answer is not :welcome { report.push(TurnedAway { name, answer }) }
+  }
+
+  // Nothing is reserved until now, since a reserved name mustn't turn a member away.
+  for name in @reserved() { moved.reserve(name) }
+  for member in report { moved.reserve(member.name) }
+  (moved, report)
+}

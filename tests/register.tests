@@ -156,3 +156,31 @@ test "the earliest reserved name is given, whichever form matches it" {
   register.reserve("paypai")
   expect reservation(register.ask("paypa1")) == ("paypal", "paypa1", "paypal")
 }
+
+test "a move keeps the oldest members, and reserves the names of the others" {
+  names: List<Text> = ["paypai", "paypa1", "paypal", "\u{200b}", "anna"]
+  var register = register_of(names, pairs: [])
+  register.reserve("anna")
+  (moved, report) = register.moved_to(usual_pairs, usual_scripts())
+  expect moved.members() == ["paypai", "paypal", "anna"]
+  expect report.map(member => member.name) == ["paypa1", "\u{200b}"]
+  expect matches(report[0].answer) == [("paypai", "PAYPA1", "PAYPAI")]
+  expect report[1].answer == :blank
+  expect "{report[1]}" == `"<U+200B>" has nothing visible`
+  expect moved.reserved() == ["anna", "paypa1", "\u{200b}"]
+  expect register.members() == names and register.reserved() == ["anna"]
+  expect register.moved_to([("m", "rn"), ("n", "m")], usual_scripts()) fails :expands_forever(_)
+}
+
+test "a move has its own scripts and limit" {
+  pairs: List<Pair> = [("q", "x".repeat(1_001))]
+  var register = Register.new(pairs, usual_scripts([["Latin", "Cyrillic"]]), max_expansion: 1_001)
+  for name in ["b\u{436}", "c\u{436}"] { expect register.sign_up(name) == :welcome }
+  for name in ["c\u{436}", "root"] { register.reserve(name) }
+  expect register.moved_to(pairs, usual_scripts()) fails :too_long('q', 1_000)
+
+  (moved, report) = register.moved_to(pairs, usual_scripts(), max_expansion: 1_001)
+  expect report.size == 2 and report.all(member => member.answer is :mixed(_))
+  expect moved.members().is_empty()
+  expect moved.reserved() == ["c\u{436}", "root", "b\u{436}"]
+}
