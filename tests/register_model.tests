@@ -1,0 +1,169 @@
+// Compares a register with a slow model that keeps two lists, and compares every two names.
+import lookalike { Answer, Collision, Pair, Register, Scripts, Table }
+import random
+import unicode
+import ./sample { usual_pairs, usual_scripts }
+
+type Model { table: Table, scripts: Scripts, members: List<Text> = [], reserved: List<Text> = [] }
+
+fn Model.new(pairs: [Pair], take scripts: Scripts) -> Model {
+  Model { table: Table.new(pairs.map(pair => (unicode.nfd(pair.0), unicode.nfd(pair.1)))), scripts }
+}
+
+fn forms(name: Str) -> List<Text> {
+  small = unicode.nfd(unicode.fold_full(unicode.nfd(name)))
+  var first_capital = ""
+  for at, c in small.char_list() {
+    first_capital.add(if at == 0 { unicode.upper("{c}") } else { "{c}" })
+  }
+
+  texts: List<Text> = [name, small, unicode.upper(small), first_capital]
+  texts.map(text => unicode.nfd(text))
+}
+
+fn Model.key(self, text: Str) -> Text { unicode.nfd(@table.skeleton(unicode.nfd(text))) }
+
+// Its pieces are empty where the table has none.
+fn Model.collision(self, newcomer: Str, name: Str) -> Collision? {
+  for left in forms(newcomer) {
+    for right in forms(name) {
+      if @key(left) == @key(right) {
+        return Collision { name, forms: (left, right), pieces: @table.explain(left, right) else [] }
+      }
+    }
+  }
+
+  none
+}
+
+fn Model.find(self, name: Str) -> Text? {
+  @members.first_where(member => forms(member)[1] == forms(name)[1])
+}
+
+fn Model.ask(self, name: Str) -> Answer {
+  if @key(name) == "" { return :blank }
+  if @find(name) is some(member) { return :taken(member) }
+  collisions = @members.filter_map(member => @collision(name, member))
+  if not collisions.is_empty() { return :looks_like(collisions) }
+  for reserved in @reserved {
+    if @collision(name, reserved) is some(collision) { return :reserved(collision) }
+  }
+
+  if @scripts.mixing(name) is some(mixing) { :mixed(mixing) } else { :welcome }
+}
+
+// Signs the name up, and checks the answer that the register gave it.
+fn Model.sign_up(edit self, name: Str, given: Answer) {
+  comparable: Answer = match given {
+    :looks_like(collisions) => :looks_like(collisions.map(each => @checked(each)))
+    :reserved(collision) => :reserved(@checked(collision))
+    else => given
+  }
+
+  expect comparable == @ask(name)
+  if given is :welcome { @members.push(name) }
+}
+
+// Checks a collision's pieces, and then drops any that aren't the table's.
+fn Model.checked(self, collision: Collision) -> Collision {
+  (left, right) = collision.forms
+  expect collision.pieces.map(piece => piece.left).join("") == left
+  expect collision.pieces.map(piece => piece.right).join("") == right
+  expect collision.pieces.all(piece => @key(piece.left) == @key(piece.right))
+  if @table.clashes(left, right) { collision } else { Collision { ..collision, pieces: [] } }
+}
+
+// Each part of a name comes from one of these groups, so that names often collide.
+const groups: List<List<Text>> = [
+  ["i", "I", "l", "L", "1", "ı"],
+  ["a", "A", "\u{430}", "\u{410}", "\u{200b}"],
+  ["m", "M", "rn", "RN", "ß", "ss"],
+  ["\u{e9}", "E\u{323}\u{301}", "e\u{301}\u{200b}\u{323}", "\u{345}", "\u{200b}"],
+]
+
+fn any_name(edit rng: random.Rng) -> Text {
+  var name = ""
+  for _ in 0..=rng.below(2) {
+    group = groups[rng.below(groups.size)]
+    name.add(group[rng.below(group.size)])
+  }
+
+  name
+}
+
+// Half of the time, it's one of the names.
+fn likely_name(edit rng: random.Rng, names: [Text]) -> Text {
+  if rng.below(2) == 0 and rng.choice(names) is some(name) { name } else { any_name(edit rng) }
+}
+
+fn any_rules(edit rng: random.Rng) -> (List<Pair>, Scripts) {
+  pairs = (usual_pairs + [("L", "\u{c9}"), ("ı", "")]).filter(_ => rng.below(3) > 0)
+  (pairs, if rng.below(2) == 0 { usual_scripts() } else { usual_scripts([["Latin", "Cyrillic"]]) })
+}
+
+fn move(edit register: Register, edit model: Model, pairs: [Pair], scripts: Scripts) {
+  (moved, report) = register.moved_to(pairs, scripts)
+  var next = Model.new(pairs, scripts)
+  for name in model.members {
+    next.sign_up(name, report.first_where(member => member.name == name)?.answer else :welcome)
+  }
+
+  turned_away = model.members.filter(name => not next.members.has(name))
+  expect report.map(member => member.name) == turned_away
+  for name in model.reserved + turned_away { next.reserved.push_unique(name) }
+  register = moved
+  model = next
+}
+
+// This is how README.md says to do it.
+fn restored(register: Register, pairs: [Pair], scripts: Scripts) -> Register {
+  var fresh = Register.new(pairs, scripts)
+  for name in register.members() { expect fresh.sign_up(name) == :welcome }
+  for name in register.reserved() { fresh.reserve(name) }
+  fresh
+}
+
+test "a register agrees with the model, and its members never collide" (seed: u32) {
+  var rng = random.new(seed)
+  var rules = any_rules(edit rng)
+  var register = Register.new(rules.0, rules.1), model = Model.new(rules.0, rules.1)
+  for _ in 0..60 {
+    match rng.below(20) {
+      0 => {
+        rules = any_rules(edit rng)
+        move(edit register, edit model, rules.0, rules.1)
+      }
+      1 => register = restored(register, rules.0, rules.1)
+      2..=4 => {
+        name = likely_name(edit rng, model.members)
+        member = model.find(name)
+        expect register.find(name) == member and register.remove(name) == member
+        model.members.retain(each => each != member)
+      }
+      5..=7 => {
+        name = any_name(edit rng)
+        register.reserve(name)
+        model.reserved.push_unique(name)
+      }
+      8..=9 => {
+        name = likely_name(edit rng, model.reserved)
+        expect register.release(name) == model.reserved.has(name)
+        model.reserved.retain(each => each != name)
+      }
+      else => {
+        name = any_name(edit rng)
+        asked = register.ask(name)
+        expect register.sign_up(name) == asked
+        model.sign_up(name, asked)
+      }
+    }
+
+    expect register.members() == model.members and register.reserved() == model.reserved
+  }
+
+  members = register.members()
+  for at, member in members {
+    expect model.key(member) != "" and not model.scripts.is_mixed(member)
+    expect members[..at].all(older => model.collision(member, older) is none)
+  }
+}
