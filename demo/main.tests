@@ -1,4 +1,5 @@
 import system { FakeLog, FakeStdout }
+import unicode
 
 test "honest names are welcome, and disguised ones are told why they aren't" {
   var stdout = FakeStdout.new()
@@ -15,13 +16,15 @@ test "honest names are welcome, and disguised ones are told why they aren't" {
     "pay\u{200b}pal looks like paypal: " + `"<U+200B>" is invisible`,
     "Jose\u{301} is taken",
     "b\u{430}nk mixes scripts: " + `expected Latin, but "<U+0430>" is Cyrillic`,
+    "Paypal is taken",
+    `PaypaI looks like paypal: "I" looks like "l"`,
   ]
 }
 
 test "a name with nothing visible is turned away each time" {
   var desk = Desk.new()
   for name in ["\u{200b}", "", "\u{200b}"] { expect desk.sign_up(name) == "has nothing visible" }
-  expect desk.members.is_empty()
+  expect desk.register.members().is_empty()
   expect desk.sign_up("anna") == "is welcome"
 }
 
@@ -34,9 +37,9 @@ test "a name is told that it has nothing visible exactly when that's so, whoever
     for size in 0..=letters.size {
       name = Text.from_chars(letters[..size].map(letter => letter?.char else '\u{200b}'))
       is_blank = letters[..size].all(letter => letter is none)
-      members = desk.members
+      members = desk.register.members()
       expect (desk.sign_up(name) == "has nothing visible") == is_blank
-      if is_blank { expect desk.members == members }
+      if is_blank { expect desk.register.members() == members }
     }
   }
 }
@@ -48,16 +51,42 @@ test "a Hiragana name with a voiced syllable is welcome" {
 
 test "normalizing never makes a name mixed, for any character that the desk has a range for" {
   var desk = Desk.new()
+  scripts = desk_scripts()
   for code in 0..0x11_0000 {
     c = Char.of(u32(code)) else continue
-    if desk.scripts.script_of(c) == lookalike.unknown_script { continue }
+    if scripts.script_of(c) == lookalike.unknown_script { continue }
     for letter in "aяた山".chars {
       name = "{letter}{c}"
-      if not desk.scripts.is_mixed(name) {
-        expect not desk.sign_up(name).starts_with("mixes scripts")
-      }
+      if not scripts.is_mixed(name) { expect not desk.sign_up(name).starts_with("mixes scripts") }
     }
   }
+}
+
+test "accented Latin names are welcome, however they're typed" {
+  for name in ["Zoë", "Dvořák", "Nguyễn", "Ștefan", "Åsa"] {
+    for typed in [unicode.nfc(name), unicode.nfd(name)] {
+      var desk = Desk.new()
+      expect desk.sign_up(typed) == "is welcome"
+    }
+  }
+}
+
+test "a name that isn't mixed in NFD isn't mixed as it was typed" {
+  scripts = desk_scripts()
+  for code in 0..0x11_0000 {
+    c = Char.of(u32(code)) else continue
+    if unicode.nfd("{c}") == "{c}" { continue }
+    for letter in "aяた山".chars {
+      name = "{letter}{c}"
+      if not scripts.is_mixed(unicode.nfd(name)) { expect not scripts.is_mixed(name) }
+    }
+  }
+}
+
+test "a name is told if it has the same capitals as a member's" {
+  var desk = Desk.new()
+  expect desk.sign_up("aydın") == "is welcome"
+  expect desk.sign_up("aydin") == "looks like aydın: both can be written AYDIN"
 }
 
 test "an invisible character between two accents doesn't disguise a name" {
