@@ -87,11 +87,17 @@ fn Table.first_reordered_sizes(self, left: [Char], right: [Char]) -> (Size, Size
       else panic("the two skeletons have the same characters")
     if is_left { left_size += 1 } else { right_size += 1 }
 
-    change = if is_left { 1 } else { -1 }
     for part in @reduce([c]) {
-      left_lead += change
-      count = (surplus.get(part) else 0) + change
-      if count == 0 { surplus.swap_remove(part) } else { surplus[part] = count }
+      edit count = surplus.get_or_insert(part, 0)
+      if is_left {
+        count += 1
+        left_lead += 1
+      } else {
+        count -= 1
+        left_lead -= 1
+      }
+
+      if count == 0 { surplus.swap_remove(part) }
     }
 
     if surplus.is_empty() { return (left_size, right_size) }

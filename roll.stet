@@ -11,42 +11,91 @@ type Entry { serial: Int, keys: List<Text> }
 // The names that have one key, by their serial numbers.
 type Holders = SortedMap<Int, Text>
 
-pub type Roll { entries: Map<Text, Entry>, holders: Map<Text, Holders>, next_serial: Int }
+// The holders of each key that any name has.
+type Index = Map<Text, Holders>
 
-pub fn Roll.new() -> Roll { Roll { entries: Map(), holders: Map(), next_serial: 0 } }
+pub type Roll { entries: Map<Text, Entry>, index: Index, next_serial: Int }
+  claim is_valid(@index)
+  claim every _, entry in @entries { entry.serial < @next_serial }
+
+  // The index has each name under each of its keys, and has nothing else.
+  claim every name, entry in @entries {
+    every key in entry.keys { holder(@index, key, entry.serial) == name }
+  }
+
+  claim every key: Text {
+    every serial: Int {
+      if holder(@index, key, serial) is some(name) {
+        @entries.get(name) is some(entry) and entry.serial == serial and entry.keys.has(key)
+      }
+    }
+  }
+
+pub fn Roll.new() -> Roll {
+  claim every name: Text { result.keys_of(name) is none }
+
+  Roll { entries: Map(), index: Map(), next_serial: 0 }
+}
 
 // Adds a name as the latest, unless it's here already. Its keys may repeat.
 pub fn Roll.add(edit self, name: Str, take keys: List<Text>) {
+  claim if (old self).has(name) { identical(self, old self) } else { @keys_of(name) == old keys }
+  claim every other: Text {
+    other == name or @keys_of(other) == (old self).keys_of(other)
+  }
+
   if @entries.has(name) { return }
   serial = @next_serial
   @next_serial += 1
-  for key in keys {
-    _ = @holders.get_or_insert(key, Holders.new()).put(serial, name)
-  }
-
+  add_holder(edit @index, keys, serial, name)
   @entries[name] = Entry { serial, keys }
 }
 
 // Returns false if the name wasn't here.
 pub fn Roll.remove(edit self, name: Str) -> Bool {
-  entry = @entries.swap_remove(name) else return false
-  for key in entry.keys {
-    edit holders = @holders.get(key) else continue  // The key is a repeat.
-    _ = holders.remove(entry.serial)
-    if holders.is_empty() { @holders.swap_remove(key) }
+  claim result == (old self).has(name) and not @has(name)
+  claim every other: Text {
+    other == name or @keys_of(other) == (old self).keys_of(other)
   }
 
+  entry = @entries.swap_remove(name) else return false
+  remove_holder(edit @index, entry.keys, entry.serial)
   true
 }
 
 // All the names, earliest first.
-pub fn Roll.names(self) -> List<Text> { @in_order(@entries.keys()) }
+pub fn Roll.names(self) -> List<Text> {
+  claim every name: Text { result.has(name) == @has(name) }
+
+  @in_order(@entries.keys())
+}
 
 // The earliest name that has this key.
-pub fn Roll.first_with(self, key: Str) -> Text? { @holders.get(key)?.first()?.value }
+pub fn Roll.first_with(self, key: Str) -> Text? {
+  claim if result is some(name) { @holds(name, key) }
+  claim every name: Text {
+    if @holds(name, key) { result is not none }
+  }
+
+  first = try @index.get(key)?.first()
+  prove holder(@index, key, first.key) == first.value
+  first.value
+}
 
 // The earliest name that has each of these keys, without repeats, and earliest first.
 pub fn Roll.firsts_with(self, keys: [Text]) -> List<Text> {
+  claim every name in result {
+    any key in keys { @holds(name, key) }
+  }
+
+  claim every key in keys {
+    every name: Text {
+      if @holds(name, key) {
+        any first in result { @holds(first, key) }
+      }
+    }
+  }
+
   var names = List<Text>()
   for key in keys {
     if @first_with(key) is some(name) { names.push_unique(name) }
@@ -56,5 +105,56 @@ pub fn Roll.firsts_with(self, keys: [Text]) -> List<Text> {
 }
 
 fn Roll.in_order(self, names: [Text]) -> List<Text> {
-  names.sorted_by(name => @entries[name].serial)
+  claim every name: Text { result.has(name) == names.has(name) }
+
+  names.sorted_by(name => @entries.get(name)?.serial else panic("the names are on the roll"))
+}
+
+fn add_holder(edit index: Index, keys: [Text], serial: Int, name: Str) {
+  proved require is_valid(index)
+  claim is_valid(index) and is_changed(old index, index, keys, serial, name)
+
+  for at, key in keys {
+    invariant is_valid(index) and is_changed(old index, index, keys[..at], serial, name)
+
+    _ = index.get_or_insert(key, Holders.new()).put(serial, name)
+  }
+}
+
+fn remove_holder(edit index: Index, keys: [Text], serial: Int) {
+  proved require is_valid(index)
+  claim is_valid(index) and is_changed(old index, index, keys, serial, none)
+
+  for at, key in keys {
+    invariant is_valid(index) and is_changed(old index, index, keys[..at], serial, none)
+
+    edit holders = index.get(key) else continue  // The key is a repeat.
+    _ = holders.remove(serial)
+    if holders.is_empty() { index.swap_remove(key) }
+  }
+}
+
+// The keys that a name was added with, or none if it isn't here.
+pub spec fn Roll.keys_of(self, name: Str) -> List<Text>? { @entries.get(name)?.keys }
+
+pub spec fn Roll.has(self, name: Str) -> Bool { @keys_of(name) is not none }
+
+pub spec fn Roll.holds(self, name: Str, key: Str) -> Bool {
+  @keys_of(name) is some(keys) and keys.has(key)
+}
+
+spec fn is_valid(index: Index) -> Bool {
+  every _, holders in index { holders.is_valid() }
+}
+
+spec fn holder(index: Index, key: Str, serial: Int) -> Text? { index.get(key)?.get(serial) }
+
+// Under each of the keys, the serial number now has this name or none. The rest is as it was.
+spec fn is_changed(before: Index, after: Index, keys: [Text], serial: Int, name: Text?) -> Bool {
+  every key: Text {
+    every each: Int {
+      holder(after, key, each)
+        == if each == serial and keys.has(key) { name } else { holder(before, key, each) }
+    }
+  }
 }

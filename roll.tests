@@ -28,6 +28,6 @@ test "a roll agrees with a list that's searched from the start" (
     expect roll.firsts_with(keys) == names.filter(name => firsts.has(name))
 
     // A key that no name has any more takes up no room.
-    expect roll.holders.size == Set.of(model.flat_map(each => each.1)).size
+    expect roll.index.size == Set.of(model.flat_map(each => each.1)).size
   }
 }
