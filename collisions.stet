@@ -36,7 +36,12 @@ fn name_forms(name: Str) -> [Text; 4] {
 fn Table.key(self, form: Str) -> Text { unicode.nfd(@skeleton(form)) }
 
 // The key of each form, in the same order. Two names collide if they share any.
-fn Table.keys_of(self, name: Str) -> List<Text> { name_forms(name).map(form => @key(form)) }
+fn Table.keys_of(self, name: Str) -> List<Text> {
+  claim result.size == 4
+  claim result[0] == @key(unicode.nfd(name)) and result[1] == @key(small_form(name))
+
+  name_forms(name).map(form => @key(form))
+}
 
 // Explains by the newcomer's earliest form that matches, and the name's earliest that matches that.
 // It returns none if the two don't collide.

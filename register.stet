@@ -32,6 +32,18 @@ pub Answer is Shown {
 
 // Members and reserved names, each kept as it was typed.
 pub type Register { table: Table, scripts: Scripts, member_roll: Roll, reserved_roll: Roll }
+  claim has_right_keys(@member_roll, @table) and has_right_keys(@reserved_roll, @table)
+
+  // No member is blank or mixed, and no two collide.
+  claim every name: Text {
+    if @is_member(name) { not @is_blank(name) and not @scripts.is_mixed(name) }
+  }
+
+  claim every one: Text {
+    every other: Text {
+      if @is_member(one) and @is_member(other) and one != other { not @collides(one, other) }
+    }
+  }
 
 // Makes an empty register. It refuses the pairs as `Table.new` would refuse them in NFD.
 pub fn Register.new(
@@ -39,6 +51,11 @@ pub fn Register.new(
   take scripts: Scripts,
   max_expansion: Size = default_max_expansion,
 ) -> Register fails TableError {
+  claim if succeeds { result.has_rules(pairs, old scripts, max_expansion) }
+  claim if succeeds {
+    every name: Text { not result.is_member(name) and not result.is_reserved(name) }
+  }
+
   table = Table.new(in_nfd(pairs), max_expansion)
   Register { table, scripts, member_roll: Roll.new(), reserved_roll: Roll.new() }
 }
@@ -49,6 +66,13 @@ fn in_nfd(pairs: [Pair]) -> List<Pair> {
 
 // Answers a newcomer, who becomes the newest member if they're welcome.
 pub fn Register.sign_up(edit self, name: Str) -> Answer {
+  claim (result is :welcome) == (old self).admits(name)
+  claim every other: Text {
+    @is_member(other) == ((old self).is_member(other) or (other == name and result is :welcome))
+  }
+
+  claim identical(self, Register { ..old self, member_roll: @member_roll })
+
   keys = @table.keys_of(name)
   answer = @answer_to(name, keys)
   if answer is :welcome { @member_roll.add(name, keys) }
@@ -56,19 +80,33 @@ pub fn Register.sign_up(edit self, name: Str) -> Answer {
 }
 
 // Says what `sign_up` would, without anyone joining.
-pub fn Register.ask(self, name: Str) -> Answer { @answer_to(name, @table.keys_of(name)) }
+pub fn Register.ask(self, name: Str) -> Answer {
+  claim (result is :welcome) == @admits(name)
+
+  @answer_to(name, @table.keys_of(name))
+}
 
 fn Register.answer_to(self, name: Str, keys: [Text]) -> Answer {
+  proved require @table.keys_of(name) returns _ and keys == @table.keys_of(name)
+  claim (result is :welcome) == @admits(name)
+
   if keys.first() == "" { return :blank }
-  if @find(name) is some(member) { return :taken(member) }
+  if @find(name) is some(member) {
+    prove @table.keys_of(member)[1] == keys[1]
+    prove @collides(name, member)
+    return :taken(member)
+  }
 
   // No two members share a key, so the first with each key is the only one.
   members = @member_roll.firsts_with(keys)
+  prove every member in members { @is_member(member) and @collides(name, member) }
   if not members.is_empty() {
+    prove @is_member(members[0]) and @collides(name, members[0])
     return :looks_like(members.map(member => @explained(name, member)))
   }
 
   if @reserved_roll.firsts_with(keys).first() is some(reserved) {
+    prove @is_reserved(reserved) and @collides(name, reserved)
     return :reserved(@explained(name, reserved))
   }
 
@@ -81,18 +119,47 @@ fn Register.explained(self, newcomer: Str, name: Str) -> Collision {
 }
 
 // The members as they were typed, oldest first.
-pub fn Register.members(self) -> List<Text> { @member_roll.names() }
+pub fn Register.members(self) -> List<Text> {
+  claim every name: Text { result.has(name) == @is_member(name) }
+
+  @member_roll.names()
+}
 
 // Returns the member who has this name, whatever its capitals and however its accents were typed.
 // A name that only looks like a member's finds nobody.
 pub fn Register.find(self, name: Str) -> Text? {
+  claim if result is some(member) {
+    @is_member(member) and small_form(member) == small_form(name)
+  }
+
+  claim every member: Text {
+    if @is_member(member) and small_form(member) == small_form(name) { result == member }
+  }
+
   small = small_form(name)
+  prove every member: Text {
+    if @is_member(member) and small_form(member) == small {
+      @member_roll.holds(member, @table.key(small))
+    }
+  } by {
+    prove if @is_member(member) and small_form(member) == small {
+      @table.keys_of(member)[1] == @table.key(small)
+    }
+  }
+
   member = try @member_roll.first_with(@table.key(small))
   if small_form(member) == small { member } else { none }
 }
 
 // Removes the member that `find` would return, and returns them.
 pub fn Register.remove(edit self, name: Str) -> Text? {
+  claim result == (old self).find(name)
+  claim every other: Text {
+    @is_member(other) == ((old self).is_member(other) and result != other)
+  }
+
+  claim identical(self, Register { ..old self, member_roll: @member_roll })
+
   member = try @find(name)
   _ = @member_roll.remove(member)
   member
@@ -100,13 +167,35 @@ pub fn Register.remove(edit self, name: Str) -> Text? {
 
 // Keeps newcomers from any name that collides with this one. It may be any text, and no member is
 // affected. Reserving it again changes nothing.
-pub fn Register.reserve(edit self, name: Str) { @reserved_roll.add(name, @table.keys_of(name)) }
+pub fn Register.reserve(edit self, name: Str) {
+  claim every other: Text {
+    @is_reserved(other) == ((old self).is_reserved(other) or other == name)
+  }
+
+  claim identical(self, Register { ..old self, reserved_roll: @reserved_roll })
+  claim if (old self).is_reserved(name) { identical(self, old self) }
+
+  @reserved_roll.add(name, @table.keys_of(name))
+}
 
 // The reserved names, earliest first.
-pub fn Register.reserved(self) -> List<Text> { @reserved_roll.names() }
+pub fn Register.reserved(self) -> List<Text> {
+  claim every name: Text { result.has(name) == @is_reserved(name) }
+
+  @reserved_roll.names()
+}
 
 // Releases the reserved name that has exactly this text. It returns false if there's none.
-pub fn Register.release(edit self, name: Str) -> Bool { @reserved_roll.remove(name) }
+pub fn Register.release(edit self, name: Str) -> Bool {
+  claim result == (old self).is_reserved(name)
+  claim every other: Text {
+    @is_reserved(other) == ((old self).is_reserved(other) and other != name)
+  }
+
+  claim identical(self, Register { ..old self, reserved_roll: @reserved_roll })
+
+  @reserved_roll.remove(name)
+}
 
 // A member who wasn't kept by a move to new rules, and the answer that they got.
 pub data TurnedAway { name: Text, answer: Answer }
@@ -124,14 +213,79 @@ pub fn Register.moved_to(
   take scripts: Scripts,
   max_expansion: Size = default_max_expansion,
 ) -> (Register, List<TurnedAway>) fails TableError {
+  claim if succeeds { result.0.has_rules(pairs, old scripts, max_expansion) }
+
+  // Each member is kept or reported, and nobody else is.
+  claim if succeeds {
+    every name: Text {
+      @is_member(name) == (result.0.is_member(name) or is_reported(result.1, name))
+    }
+  }
+
+  claim if succeeds {
+    every name: Text {
+      result.0.is_reserved(name) == (@is_reserved(name) or is_reported(result.1, name))
+    }
+  }
+
   var moved = Register.new(pairs, scripts, max_expansion), report = List<TurnedAway>()
-  for name in @members() {
+  members = @members()
+  for at, name in members {
+    invariant moved.has_rules(pairs, old scripts, max_expansion)
+    invariant every each: Text {
+      members[..at].has(each) == (moved.is_member(each) or is_reported(report, each))
+        and not moved.is_reserved(each)
+    }
+
     answer = moved.sign_up(name)
     if answer is not :welcome { report.push(TurnedAway { name, answer }) }
   }
 
   // Nothing is reserved until now, since a reserved name mustn't turn a member away.
-  for name in @reserved() { moved.reserve(name) }
-  for member in report { moved.reserve(member.name) }
+  spec kept = moved
+  reserved = @reserved() + report.map(member => member.name)
+  for at, name in reserved {
+    invariant identical(moved, Register { ..kept, reserved_roll: moved.reserved_roll })
+    invariant every each: Text { moved.is_reserved(each) == reserved[..at].has(each) }
+
+    moved.reserve(name)
+  }
+
   (moved, report)
+}
+
+pub spec fn Register.has_rules(self, pairs: [Pair], scripts: Scripts, max_expansion: Int) -> Bool {
+  @table.is_right_for(in_nfd(pairs))
+    and @table.is_within(max_expansion)
+    and identical(@scripts, scripts)
+}
+
+pub spec fn Register.is_member(self, name: Str) -> Bool { @member_roll.has(name) }
+
+pub spec fn Register.is_reserved(self, name: Str) -> Bool { @reserved_roll.has(name) }
+
+pub spec fn Register.is_blank(self, name: Str) -> Bool { @table.keys_of(name).first() == "" }
+
+// Some form of one name looks like some form of the other.
+pub spec fn Register.collides(self, one: Str, other: Str) -> Bool {
+  any key in @table.keys_of(one) { @table.keys_of(other).has(key) }
+}
+
+// The name isn't blank or mixed, and collides with no member or reserved name.
+pub spec fn Register.admits(self, name: Str) -> Bool {
+  not @is_blank(name) and not @scripts.is_mixed(name) and every other: Text {
+    if @is_member(other) or @is_reserved(other) { not @collides(name, other) }
+  }
+}
+
+pub spec fn is_reported(report: [TurnedAway], name: Str) -> Bool {
+  any member in report { member.name == name }
+}
+
+spec fn has_right_keys(roll: Roll, table: Table) -> Bool {
+  every name: Text {
+    if roll.keys_of(name) is some(keys) {
+      table.keys_of(name) returns _ and keys == table.keys_of(name)
+    }
+  }
 }
