@@ -17,6 +17,11 @@ pub Collision is Shown {
   }
 }
 
+pub spec fn Collision.joins_up(self) -> Bool {
+  @pieces.flat_map(piece => piece.left.char_list()) == @forms.0.char_list()
+    and @pieces.flat_map(piece => piece.right.char_list()) == @forms.1.char_list()
+}
+
 fn small_form(name: Str) -> Text { unicode.nfd(unicode.fold_full(unicode.nfd(name))) }
 
 // A name as typed, in small letters, in capitals and with a first capital, each in NFD.
@@ -46,6 +51,8 @@ fn Table.keys_of(self, name: Str) -> List<Text> {
 // Explains by the newcomer's earliest form that matches, and the name's earliest that matches that.
 // It returns none if the two don't collide.
 fn Table.collision(self, newcomer: Str, name: Str) -> Collision? {
+  claim if result is some(collision) { collision.name == name and collision.joins_up() }
+
   forms = name_forms(name)
   keys = forms.map(form => @key(form))
   for left in name_forms(newcomer) {
@@ -63,10 +70,17 @@ fn Table.collision(self, newcomer: Str, name: Str) -> Collision? {
 // Both the forms and a register's pairs are in NFD, so the skeletons have the same characters, and
 // differ only in the order of some accents. They can be cut wherever they've had the same ones.
 fn Table.explain_reordered(self, left: Str, right: Str) -> List<Piece> {
+  claim result.flat_map(piece => piece.left.char_list()) == left.char_list()
+  claim result.flat_map(piece => piece.right.char_list()) == right.char_list()
+
   lefts = left.char_list()
   rights = right.char_list()
   var pieces = List<Piece>(), left_at: Size = 0, right_at: Size = 0
   while left_at < lefts.size or right_at < rights.size {
+    invariant left_at <= lefts.size and right_at <= rights.size
+    invariant pieces.flat_map(piece => piece.left.char_list()) == lefts[..left_at]
+    invariant pieces.flat_map(piece => piece.right.char_list()) == rights[..right_at]
+
     (left_size, right_size) = @first_reordered_sizes(lefts[left_at..], rights[right_at..])
     piece = @piece_of(lefts[left_at..][..left_size], rights[right_at..][..right_size])
     pieces.push(Piece { ..piece, skeleton: unicode.nfd(piece.skeleton) })

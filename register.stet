@@ -67,6 +67,7 @@ fn in_nfd(pairs: [Pair]) -> List<Pair> {
 // Answers a newcomer, who becomes the newest member if they're welcome.
 pub fn Register.sign_up(edit self, name: Str) -> Answer {
   claim (result is :welcome) == (old self).admits(name)
+  claim (old self).is_due(name, result)
   claim every other: Text {
     @is_member(other) == ((old self).is_member(other) or (other == name and result is :welcome))
   }
@@ -82,6 +83,7 @@ pub fn Register.sign_up(edit self, name: Str) -> Answer {
 // Says what `sign_up` would, without anyone joining.
 pub fn Register.ask(self, name: Str) -> Answer {
   claim (result is :welcome) == @admits(name)
+  claim @is_due(name, result)
 
   @answer_to(name, @table.keys_of(name))
 }
@@ -89,6 +91,7 @@ pub fn Register.ask(self, name: Str) -> Answer {
 fn Register.answer_to(self, name: Str, keys: [Text]) -> Answer {
   proved require @table.keys_of(name) returns _ and keys == @table.keys_of(name)
   claim (result is :welcome) == @admits(name)
+  claim @is_due(name, result)
 
   if keys.first() == "" { return :blank }
   if @find(name) is some(member) {
@@ -115,6 +118,8 @@ fn Register.answer_to(self, name: Str, keys: [Text]) -> Answer {
 }
 
 fn Register.explained(self, newcomer: Str, name: Str) -> Collision {
+  claim result.name == name and result.joins_up()
+
   @table.collision(newcomer, name) else panic("names that share a key collide")
 }
 
@@ -271,10 +276,49 @@ pub spec fn Register.collides(self, one: Str, other: Str) -> Bool {
   any key in @table.keys_of(one) { @table.keys_of(other).has(key) }
 }
 
-// The name isn't blank or mixed, and collides with no member or reserved name.
+pub spec fn Register.is_unlike_members(self, name: Str) -> Bool {
+  every member: Text {
+    if @is_member(member) { not @collides(name, member) }
+  }
+}
+
+pub spec fn Register.is_unlike_reserved(self, name: Str) -> Bool {
+  every reserved: Text {
+    if @is_reserved(reserved) { not @collides(name, reserved) }
+  }
+}
+
 pub spec fn Register.admits(self, name: Str) -> Bool {
-  not @is_blank(name) and not @scripts.is_mixed(name) and every other: Text {
-    if @is_member(other) or @is_reserved(other) { not @collides(name, other) }
+  not @is_blank(name)
+    and not @scripts.is_mixed(name)
+    and @is_unlike_members(name)
+    and @is_unlike_reserved(name)
+}
+
+// The answer's reason is true of the name, and no earlier reason is.
+pub spec fn Register.is_due(self, name: Str, answer: Answer) -> Bool {
+  (answer is :blank) == @is_blank(name) and match answer {
+    :blank => true
+    :taken(member) => @is_member(member) and small_form(member) == small_form(name)
+    :looks_like(collisions) => not collisions.is_empty()
+      and (every collision in collisions {
+        @is_member(collision.name)
+          and @collides(name, collision.name)
+          and small_form(collision.name) != small_form(name)
+          and collision.joins_up()
+      })
+      and every member: Text {
+        if @is_member(member) and @collides(name, member) {
+          any collision in collisions { collision.name == member }
+        }
+      }
+    :reserved(collision) => @is_unlike_members(name)
+      and @is_reserved(collision.name)
+      and @collides(name, collision.name)
+      and collision.joins_up()
+    :mixed(mixing) =>
+      @is_unlike_members(name) and @is_unlike_reserved(name) and @scripts.mixing(name) == mixing
+    :welcome => @admits(name)
   }
 }
 
