@@ -77,7 +77,6 @@ fn Table.explain_reordered(self, left: Str, right: Str) -> List<Piece> {
   rights = right.char_list()
   var pieces = List<Piece>(), left_at: Size = 0, right_at: Size = 0
   while left_at < lefts.size or right_at < rights.size {
-    invariant left_at <= lefts.size and right_at <= rights.size
     invariant pieces.flat_map(piece => piece.left.char_list()) == lefts[..left_at]
     invariant pieces.flat_map(piece => piece.right.char_list()) == rights[..right_at]
 

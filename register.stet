@@ -142,16 +142,6 @@ pub fn Register.find(self, name: Str) -> Text? {
   }
 
   small = small_form(name)
-  prove every member: Text {
-    if @is_member(member) and small_form(member) == small {
-      @member_roll.holds(member, @table.key(small))
-    }
-  } by {
-    prove if @is_member(member) and small_form(member) == small {
-      @table.keys_of(member)[1] == @table.key(small)
-    }
-  }
-
   member = try @member_roll.first_with(@table.key(small))
   if small_form(member) == small { member } else { none }
 }
@@ -236,7 +226,6 @@ pub fn Register.moved_to(
   var moved = Register.new(pairs, scripts, max_expansion), report = List<TurnedAway>()
   members = @members()
   for at, name in members {
-    invariant moved.has_rules(pairs, old scripts, max_expansion)
     invariant every each: Text {
       members[..at].has(each) == (moved.is_member(each) or is_reported(report, each))
         and not moved.is_reserved(each)
@@ -247,10 +236,8 @@ pub fn Register.moved_to(
   }
 
   // Nothing is reserved until now, since a reserved name mustn't turn a member away.
-  spec kept = moved
   reserved = @reserved() + report.map(member => member.name)
   for at, name in reserved {
-    invariant identical(moved, Register { ..kept, reserved_roll: moved.reserved_roll })
     invariant every each: Text { moved.is_reserved(each) == reserved[..at].has(each) }
 
     moved.reserve(name)
