@@ -1,34 +1,93 @@
 # lookalike
-A Stet package that notices when a new name merely looks like an existing one, as "rn" looks like "m", and flags names that mix writing systems. You supply the look-alike pairs, the script of each range of characters, and the mixtures that are normal.
+A Stet package that keeps a register of names, and turns away a new one that merely looks like an existing one, as "rn" looks like "m", or that mixes writing systems. You supply the look-alike pairs, the script of each range of characters, and the mixtures that are normal.
 
 Add it to your program with `stet add PATH/TO/THIS/FOLDER names/lookalike`.
 
 ```stet
-import names/lookalike { ScriptRange, Scripts, Table }
+import names/lookalike { Register, ScriptRange, Scripts }
 
 fn main() {
-  table = Table.new([("rn", "m"), ("I", "l"), ("l", "1"), ("\u{200b}", "")])
-  Console.print(table.skeleton("Iime"))  // 1irne
-  if table.explain("Iirne", "lime") is some(pieces) {
-    for piece in pieces { Console.print("{piece}") }  // "I" looks like "l", and so on
-  }
-
-  ranges = [
+  scripts = Scripts.new([
     ScriptRange { first: '0', last: '9', script: "Common" },
     ScriptRange { first: 'A', last: 'Z', script: "Latin" },
     ScriptRange { first: 'a', last: 'z', script: "Latin" },
+    ScriptRange { first: '\u{c0}', last: '\u{24f}', script: "Latin" },
+    ScriptRange { first: '\u{300}', last: '\u{36f}', script: "Inherited" },
     ScriptRange { first: '\u{400}', last: '\u{4ff}', script: "Cyrillic" },
-    ScriptRange { first: '\u{4e00}', last: '\u{9fff}', script: "Han" },
-  ]
+  ])
 
-  scripts = Scripts.new(ranges, mixtures: [["Latin", "Han"]])
-  if scripts.mixing("p\u{430}ypal") is some(mixing) {
-    Console.print("{mixing}")  // expected Latin, but "<U+0430>" is Cyrillic
+  var register = Register.new([("rn", "m"), ("I", "l"), ("l", "1"), ("\u{200b}", "")], scripts)
+  register.reserve("admin")
+  for name in ["paypal", "PAYPAL", "PaypaI", "Adrnin", "b\u{430}nk"] {
+    Console.print("{name} {register.sign_up(name)}")
   }
 }
 ```
+```
+paypal is welcome
+PAYPAL is taken by "paypal"
+PaypaI looks like "paypal" (in "PaypaI" and "Paypal", "I" looks like "l")
+Adrnin is reserved for "admin" (in "Adrnin" and "Admin", "rn" looks like "m")
+bаnk mixes scripts: expected Latin, but "<U+0430>" is Cyrillic
+```
 
-demo/main.stet is a whole sign-up desk, which keeps its members in a Map by their skeletons.
+demo/main.stet is a whole sign-up desk, which words some of the answers for itself.
+
+## The register
+| Call | What it does |
+|-|-|
+| `Register.new(pairs, scripts, max_expansion)` | Makes an empty register. It puts the pairs in NFD, and then refuses them as a table would. |
+| `register.sign_up(name)` | Returns an `Answer`. A name that's welcome becomes the newest member, exactly as it was typed. |
+| `register.ask(name)` | Returns the same answer, without anyone joining. |
+| `register.members()` | Lists the members, oldest first. |
+| `register.find(name)`, `register.remove(name)` | Return the member with the same small form, or none. A mere look-alike finds nobody. |
+| `register.reserve(name)` | Keeps newcomers from any name that collides with it. It may be any text, and members stay. Reserving it again changes nothing. |
+| `register.reserved()` | Lists the reserved names, earliest first. |
+| `register.release(name)` | Releases the reserved name with exactly that text, and says whether there was one. |
+| `register.moved_to(pairs, scripts, max_expansion)` | Returns a register with new rules and a report, and leaves this one as it was. |
+
+Only listing and moving go through all the names.
+
+### Forms
+A name has four forms, each in NFD: as typed, small (by Unicode's full case folding), the small form in capitals, and the small form with only its first character in capitals. Two texts look alike if they have the same key, which is `unicode.nfd(table.skeleton(unicode.nfd(text)))`, and whose limit is under Pairs below. Two names collide if any form of one looks like any form of the other.
+- Other capitalizations aren't tried. "PayPaI" gets past "paypal", though not past "PayPal".
+- Collisions don't chain. "paypai" and "paypal" can both be members, though "paypa1" collides with each.
+
+### Answers
+A name gets the first of these that applies.
+
+| Answer | If | It has |
+|-|-|-|
+| `:blank` | Its key as typed is empty | |
+| `:taken(member)` | A member has the same small form | That member |
+| `:looks_like(collisions)` | It collides with members | A `Collision` for each, oldest first |
+| `:reserved(collision)` | It collides with a reserved name | A `Collision` for the earliest |
+| `:mixed(mixing)` | It mixes scripts | The unexpected characters, and their places in the name as typed |
+| `:welcome` | None of those applies | |
+
+A `Collision` has the other `name`, the two `forms` that matched with the newcomer's first, and their `pieces`. The forms are the newcomer's earliest that matches, and the other name's earliest that matches that. The pieces are those of `table.explain`, if it has any. If the forms only match once their accents are put in order, those accents share a piece.
+
+Scripts are checked on the name as it was typed. So give ranges both to accented letters, such as U+00E9, and to the marks that can be typed after a letter, such as U+0301.
+
+### New rules
+`moved_to` tries the members, oldest first, against those that it has kept so far, and ignores all reserved names. Its report has a `TurnedAway`, with the `name` and its `answer`, for each one that isn't kept. The reserved names carry over, and the names in the report are reserved after them, so that no stranger takes one.
+
+### Saving and restoring
+Save `members()` and `reserved()`, each in its order. To restore them, make a register with the same rules, sign up the members, and only then reserve the names, since a reserved name may collide with a member.
+
+```stet
+var register = Register.new(pairs, scripts)
+for name in members {
+  if register.sign_up(name) is not :welcome { panic("these aren't the rules that it was saved under") }
+}
+
+for name in reserved { register.reserve(name) }
+```
+
+If your rules have changed since, restore it under the old ones, and then call `moved_to`.
+
+## Tables and scripts
+A register is built on these, which you can also use by themselves. A table doesn't change case or normalize.
 
 | Call | What it does |
 |-|-|
@@ -43,11 +102,11 @@ demo/main.stet is a whole sign-up desk, which keeps its members in a Map by thei
 
 ## Pairs
 - A pair works both ways, and the order of the pairs makes no difference. Pair a character with `""` if it's invisible.
-- Only your pairs count. To ignore case, pair each capital with its small letter. Those chain too, so with "I" ~ "l", "i" then clashes with "l".
-- To ignore how an accent was typed, pass the pairs through `unicode.nfd`, and compare names by `unicode.nfd(table.skeleton(unicode.nfd(name)))`, as the demo does. Without the outer call, an invisible character between two accents can disguise a name. `clashes` and `explain` don't see that disguise.
+- Only your pairs count in a table. To see through capitals, use a register.
+- To ignore how an accent was typed, pass the pairs through `unicode.nfd`, and compare names by `unicode.nfd(table.skeleton(unicode.nfd(name)))`, as a register does. Without the outer call, an invisible character between two accents can disguise a name. `clashes` and `explain` don't see that disguise.
   - This is only sure where each accent is paired with nothing but `""` and accents of its own combining class, since NFD puts accents in order by class. U+0326 and U+0327 are of different classes. With those paired and U+200B invisible, "e" U+0327 U+0323 and "e" U+0323 U+200B U+0327 get different keys.
   - Under NFD, "í" ~ "i" is refused as expanding forever, since "í" is then "i" and an accent. To ignore that accent, pair it (U+0301) with `""`, which ignores it on every letter.
-- Turn away a name whose skeleton is empty, as the demo does. It has nothing visible, but it isn't mixed, and the first such name clashes with nobody. This only finds the characters that your pairs make invisible.
+- Turn away a name whose skeleton is empty, as a register does. It has nothing visible, but it isn't mixed, and the first such name clashes with nobody. This only finds the characters that your pairs make invisible.
 - A skeleton is for comparing and not for showing. If you store skeletons, make them again when the pairs change.
 
 | A table is refused with | If | Such as |
@@ -72,6 +131,16 @@ demo/main.stet is a whole sign-up desk, which keeps its members in a Map by thei
 
 ## What's proved
 The proofs are about calls that return or are refused. They take the claims of Stet's own libraries as given. They cover the text that you pass in, and not any normalizing that you do before or after.
+
+**The register**
+
+These take a name's four forms and their keys as the code makes them. Making them is only tested.
+- No two members ever collide, and none is blank or mixed, whatever is done to the register.
+- A name is welcome exactly when it isn't blank or mixed and collides with no member or reserved name.
+- Any other answer is the first that applies. `:taken` gives a member with the same small form, `:looks_like` gives all the members that the name collides with and no others, and `:reserved` gives a reserved name that it collides with. The pieces of each collision join up to its two forms.
+- `find` and `remove` give the member with the same small form, and none if there's none.
+- Signing up, removing, reserving and releasing add or take away just the one name, and change no rule. The two lists have exactly the members and the reserved names.
+- A new or moved register has your scripts, and a table that's right for your pairs in NFD. After a move, each old member is a member or is in the report, and nobody else is. The reserved names are the old ones and those in the report.
 
 **Skeletons**
 - The skeleton of a skeleton is itself, and two names clash exactly when their skeletons are equal.
@@ -104,5 +173,7 @@ The proofs above rest on these checks in `Table.new`.
 - That a mixture's fault is reported before a range's.
 - How a tie between expected scripts is broken, the order in which scripts are listed, and the wording of messages.
 - The way to normalize names that's shown above, and its limit.
-- The demo. All that's proved of it is that no member is kept under an empty skeleton.
-- Speed, on large inputs: Unicode's decompositions, a range for every character, chains of 200,000 pairs, a pair of 50,000 characters and names of a million characters each take about a second or less.
+- A register's forms and keys, every "oldest" and "earliest", which two forms explain a collision and how they're cut, who is kept by a move and the answers in its report, and the way to restore a register. These are compared with a slow model, apart from the cuts between reordered accents, which are tried on all short names.
+- Which pairs a register refuses.
+- The demo.
+- Speed, on large inputs: Unicode's decompositions, a range for every character, chains of 200,000 pairs, a pair of 50,000 characters and names of a million characters each take about a second or less. Signing up 200,000 names and removing them takes about a second, and reserving and releasing as many that all collide takes about as long.

@@ -1,4 +1,10 @@
-// Reduces names to skeletons, which are equal when the names look alike on screen.
+// Keeps a register of names, and turns away any that look like one, even in other capitals.
+//
+//     var register = lookalike.Register.new([("rn", "m"), ("0", "O")], scripts)
+//     is_welcome = register.sign_up("modern") is :welcome
+//
+// It's built on a table, which reduces names to skeletons that are equal when the names look alike
+// on screen.
 //
 //     table = lookalike.Table.new([("rn", "m"), ("0", "o")])
 //     is_taken = table.clashes("modern", "rn0dern")
