@@ -1,7 +1,7 @@
 # Notes
 
 ## Open questions
-None.
+- Should a restyle be refused for a reserved name that only the new spelling collides with? The owner only said that one which the member already collides with doesn't stand in the way. For now it's refused, since otherwise anyone could get past the reserved "PayPal" by joining as "paypai" and restyling to "PayPaI".
 
 ## Rules that must always hold
 1. The skeleton of a skeleton is itself.
@@ -17,7 +17,10 @@ None.
 11. No two members of a register ever collide, and none is blank or mixed, whatever is done to the register.
 12. A name is welcome exactly when it isn't blank or mixed and collides with no member or reserved name.
 13. A register changes no answer of a table or of scripts. Its capitals and its NFD are its own.
-14. Signing up, finding, removing, reserving and releasing don't slow down as a register grows.
+14. Signing up, finding, removing, restyling, reserving and releasing don't slow down as a register grows.
+15. Restyling changes nobody's place, no other member's spelling, and no reserved name.
+16. When a restyle isn't done, the register is exactly as it was.
+17. A reserved name that a member already collides with doesn't stand in the way of their restyling, and restyling never makes them collide with another.
 
 ## Other rules
 - A character's skeleton is its longest spelling, written with the lowest code point of each group of look-alikes.
@@ -36,5 +39,7 @@ None.
 - Only the form as typed decides whether a name is blank. If another form's key is empty, it looks like any other form with an empty key.
 - Where accents have to be put in order, the pieces are still as small as they can be, so an accent that's already in its place is a piece of its own. Each piece's `skeleton` is then in NFD.
 - A name that's released and reserved again is the latest. A member who's turned away by a move, and whose name was reserved already, keeps that place in the list.
+- Rule 11 holds for restyling too, so a new spelling that's blank, is mixed or collides with another member is refused.
+- The reserved names that a member "already collides with" go by the spelling that they have now. So one who restyles away from a reserved name can't restyle back.
 - The demo answers "has nothing visible" to a blank name.
 - Messages write anything but printable ASCII as a code point, such as `<U+0430>`.
