@@ -63,6 +63,24 @@ pub fn Roll.remove(edit self, name: Str) -> Bool {
   true
 }
 
+// Gives one name's place to another, which has keys of its own.
+pub fn Roll.replace(edit self, former: Str, name: Str, take keys: List<Text>) {
+  proved require @has(former) and not @has(name)
+  claim not @has(former) and @keys_of(name) == old keys
+  claim @place_of(name) == (old self).place_of(former)
+  claim every other: Text {
+    if other != former and other != name {
+      @keys_of(other) == (old self).keys_of(other)
+        and @place_of(other) == (old self).place_of(other)
+    }
+  }
+
+  entry = @entries.swap_remove(former) else panic("the name is on the roll")
+  remove_holder(edit @index, entry.keys, entry.serial)
+  add_holder(edit @index, keys, entry.serial, name)
+  @entries[name] = Entry { serial: entry.serial, keys }
+}
+
 // All the names, earliest first.
 pub fn Roll.names(self) -> List<Text> {
   claim every name: Text { result.has(name) == @has(name) }
@@ -136,6 +154,9 @@ fn remove_holder(edit index: Index, keys: [Text], serial: Int) {
 
 // The keys that a name was added with, or none if it isn't here.
 pub spec fn Roll.keys_of(self, name: Str) -> List<Text>? { @entries.get(name)?.keys }
+
+// An earlier name has a lower place. It's none if the name isn't here.
+pub spec fn Roll.place_of(self, name: Str) -> Int? { @entries.get(name)?.serial }
 
 pub spec fn Roll.has(self, name: Str) -> Bool { @keys_of(name) is not none }
 

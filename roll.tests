@@ -1,6 +1,6 @@
 // With so few names and keys, steps often share them.
 type Word = a | b | c | d
-type Step = add(Word, [Word; 2]) | remove(Word)
+type Step = add(Word, [Word; 2]) | remove(Word) | replace(Word, Word, [Word; 2])
 
 test "a roll agrees with a list that's searched from the start" (
   steps: List<Step>,
@@ -18,6 +18,12 @@ test "a roll agrees with a list that's searched from the start" (
       :remove(word) => {
         expect roll.remove(word.name) == model.any(each => each.0 == word.name)
         model.retain(each => each.0 != word.name)
+      }
+      :replace(former, word, its_keys) => {
+        at = model.find_where(each => each.0 == former.name) else continue
+        if model.any(each => each.0 == word.name) { continue }
+        model[at] = (word.name, its_keys.map(key => key.name))
+        roll.replace(former.name, word.name, model[at].1)
       }
     }
 
