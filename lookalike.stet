@@ -24,6 +24,7 @@ part scripts
 part strays
 part collisions
 part register
+part restyling
 part proofs/skeletons
 part proofs/order
 part proofs/strays

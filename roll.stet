@@ -122,6 +122,18 @@ pub fn Roll.firsts_with(self, keys: [Text]) -> List<Text> {
   @in_order(names)
 }
 
+// The earliest name that has this key, but none of the `excluded` ones.
+pub fn Roll.first_with_but(self, key: Str, excluded: [Text]) -> Text? {
+  if excluded.has(key) { return none }
+  holders = try @index.get(key)
+  for (_, name) in holders.pairs() {
+    entry = @entries.get(name) else panic("the holders are on the roll")
+    if not entry.keys.any(each => excluded.has(each)) { return name }
+  }
+
+  none
+}
+
 fn Roll.in_order(self, names: [Text]) -> List<Text> {
   claim every name: Text { result.has(name) == names.has(name) }
 

@@ -32,6 +32,10 @@ test "a roll agrees with a list that's searched from the start" (
     expect roll.names() == names
     expect keys.map(key => roll.first_with(key)) == firsts
     expect roll.firsts_with(keys) == names.filter(name => firsts.has(name))
+    expect roll.first_with_but(keys[0], keys[1..])
+      == model.first_where(
+        each => each.1.has(keys[0]) and not each.1.any(key => keys[1..].has(key))
+      )?.0
 
     // A key that no name has any more takes up no room.
     expect roll.index.size == Set.of(model.flat_map(each => each.1)).size

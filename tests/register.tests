@@ -1,12 +1,5 @@
 import lookalike { Answer, Mixing, Pair, Piece, Register, Stray }
-import ./sample { usual_pairs, usual_scripts }
-
-// A register that has welcomed each of these names.
-fn register_of(names: [Text], pairs: [Pair] = usual_pairs) -> Register {
-  var register = Register.new(pairs, usual_scripts())
-  for name in names { expect register.sign_up(name) == :welcome }
-  register
-}
+import ./sample { register_of, usual_pairs, usual_scripts }
 
 // Each member that the answer has a look-alike of, and then the two forms that matched.
 fn matches(answer: Answer) -> List<(Text, Text, Text)> {

@@ -1,5 +1,5 @@
-// The pairs and scripts that the tests of registers share.
-import lookalike { Pair, ScriptRange, Scripts }
+// What the tests of registers share.
+import lookalike { Pair, Register, ScriptRange, Scripts }
 
 pub const usual_pairs: List<Pair> = [
   ("rn", "m"),
@@ -22,4 +22,11 @@ pub fn usual_scripts(mixtures: [List<Text>] = []) -> Scripts {
   ]
 
   Scripts.new(ranges, mixtures)
+}
+
+// A register that has welcomed each of these names.
+pub fn register_of(names: [Text], pairs: [Pair] = usual_pairs) -> Register {
+  var register = Register.new(pairs, usual_scripts())
+  for name in names { expect register.sign_up(name) == :welcome }
+  register
 }
