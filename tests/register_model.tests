@@ -1,5 +1,5 @@
 // Compares a register with a slow model that keeps two lists, and compares every two names.
-import lookalike { Answer, Collision, Pair, Register, Scripts, Table }
+import lookalike { Answer, Collision, Pair, Register, Restyling, Scripts, Table }
 import random
 import unicode
 import ./sample { usual_pairs, usual_scripts }
@@ -64,6 +64,36 @@ fn Model.sign_up(edit self, name: Str, given: Answer) {
   if given is :welcome { @members.push(name) }
 }
 
+fn Model.restyling(self, name: Str) -> Restyling {
+  member = @find(name) else return :no_such_member
+  if @key(name) == "" { return :blank }
+  others = @members.filter(other => other != member)
+  collisions = others.filter_map(other => @collision(name, other))
+  if not collisions.is_empty() { return :looks_like(collisions) }
+  for reserved in @reserved {
+    if @collision(member, reserved) is not none { continue }
+    if @collision(name, reserved) is some(collision) { return :reserved(collision) }
+  }
+
+  if @scripts.mixing(name) is some(mixing) { :mixed(mixing) } else { :restyled(member) }
+}
+
+// Restyles a member, and checks what the register said of it.
+fn Model.restyle(edit self, name: Str, given: Restyling) {
+  comparable: Restyling = match given {
+    :looks_like(collisions) => :looks_like(collisions.map(each => @checked(each)))
+    :reserved(collision) => :reserved(@checked(collision))
+    else => given
+  }
+
+  expect comparable == @restyling(name)
+  if given is :restyled(former) {
+    for edit member in @members {
+      if member == former { member = name }
+    }
+  }
+}
+
 // Checks a collision's pieces, and then drops any that aren't the table's.
 fn Model.checked(self, collision: Collision) -> Collision {
   (left, right) = collision.forms
@@ -94,6 +124,20 @@ fn any_name(edit rng: random.Rng) -> Text {
 // Half of the time, it's one of the names.
 fn likely_name(edit rng: random.Rng, names: [Text]) -> Text {
   if rng.below(2) == 0 and rng.choice(names) is some(name) { name } else { any_name(edit rng) }
+}
+
+// Each character is left alone, or put in capitals or in small letters.
+fn recased(edit rng: random.Rng, name: Str) -> Text {
+  var text = ""
+  for c in name.chars {
+    text.add(match rng.below(3) {
+      0 => "{c}"
+      1 => unicode.upper("{c}")
+      else => unicode.fold_full("{c}")
+    })
+  }
+
+  text
 }
 
 fn any_rules(edit rng: random.Rng) -> (List<Pair>, Scripts) {
@@ -127,8 +171,8 @@ test "a register agrees with the model, and its members never collide" (seed: u3
   var rng = random.new(seed)
   var rules = any_rules(edit rng)
   var register = Register.new(rules.0, rules.1), model = Model.new(rules.0, rules.1)
-  for _ in 0..60 {
-    match rng.below(20) {
+  for _ in 0..72 {
+    match rng.below(24) {
       0 => {
         rules = any_rules(edit rng)
         move(edit register, edit model, rules.0, rules.1)
@@ -150,6 +194,11 @@ test "a register agrees with the model, and its members never collide" (seed: u3
         expect register.release(name) == model.reserved.has(name)
         model.reserved.retain(each => each != name)
       }
+      10..=13 => {
+        member = likely_name(edit rng, model.members)
+        name = recased(edit rng, member)
+        model.restyle(name, register.restyle(name))
+      }
       else => {
         name = any_name(edit rng)
         asked = register.ask(name)
@@ -166,4 +215,49 @@ test "a register agrees with the model, and its members never collide" (seed: u3
     expect model.key(member) != "" and not model.scripts.is_mixed(member)
     expect members[..at].all(older => model.collision(member, older) is none)
   }
+}
+
+// These names often collide only as they're typed, which is what a restyle changes.
+fn crowded_name(edit rng: random.Rng) -> Text {
+  letters = ["i", "I", "l", "L", "1"]
+  "aB" + letters[rng.below(letters.size)] + letters[rng.below(letters.size)]
+}
+
+test "restyling agrees with the model among names that nearly collide" {
+  var outcomes = List<Restyling>()
+  for seed in 0..100 {
+    var rng = random.new(u32(seed))
+    var register = Register.new(usual_pairs, usual_scripts())
+    var model = Model.new(usual_pairs, usual_scripts())
+    for _ in 0..4 {
+      name = crowded_name(edit rng).lower_ascii()
+      model.sign_up(name, register.sign_up(name))
+    }
+
+    for _ in 0..40 {
+      name = crowded_name(edit rng)
+      match rng.below(4) {
+        0 => {
+          register.reserve(name)
+          model.reserved.push_unique(name)
+        }
+        1 => {
+          _ = register.release(name)
+          model.reserved.retain(each => each != name)
+        }
+        else => {
+          member = rng.choice(model.members) else panic("the first name was welcome")
+          spelling = recased(edit rng, member)
+          restyling = register.restyle(spelling)
+          model.restyle(spelling, restyling)
+          outcomes.push(restyling)
+        }
+      }
+
+      expect register.members() == model.members and register.reserved() == model.reserved
+    }
+  }
+
+  expect outcomes.count(each => each is :looks_like(_)) >= 100
+  expect outcomes.count(each => each is :reserved(_)) >= 100
 }
