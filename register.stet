@@ -170,7 +170,11 @@ pub fn Register.reserve(edit self, name: Str) {
   claim identical(self, Register { ..old self, reserved_roll: @reserved_roll })
   claim if (old self).is_reserved(name) { identical(self, old self) }
 
-  @reserved_roll.add(name, @table.keys_of(name))
+  // Restyling mustn't go through the reserved names that collide with a member, beyond the first
+  // with each key. Nobody can join or restyle into a collision, so none will arise later.
+  keys = @table.keys_of(name)
+  is_tracked = @member_roll.has_any_key(keys) and @reserved_roll.has_any_key(keys)
+  @reserved_roll.add(name, keys, is_tracked)
 }
 
 // The reserved names, earliest first.

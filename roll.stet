@@ -4,6 +4,7 @@
 // names may share a key, so nothing but `names` goes through them all.
 
 import sorted { SortedMap }
+import ./overlaps { Overlaps }
 
 // A later name has a higher serial number.
 type Entry { serial: Int, keys: List<Text> }
@@ -14,7 +15,8 @@ type Holders = SortedMap<Int, Text>
 // The holders of each key that any name has.
 type Index = Map<Text, Holders>
 
-pub type Roll { entries: Map<Text, Entry>, index: Index, next_serial: Int }
+// `overlaps` has the tracked names. Among the holders of any key, those come after all the others.
+pub type Roll { entries: Map<Text, Entry>, index: Index, overlaps: Overlaps, next_serial: Int }
   claim is_valid(@index)
   claim every _, entry in @entries { entry.serial < @next_serial }
 
@@ -34,11 +36,14 @@ pub type Roll { entries: Map<Text, Entry>, index: Index, next_serial: Int }
 pub fn Roll.new() -> Roll {
   claim every name: Text { result.keys_of(name) is none }
 
-  Roll { entries: Map(), index: Map(), next_serial: 0 }
+  Roll { entries: Map(), index: Map(), overlaps: Overlaps.new(), next_serial: 0 }
 }
 
 // Adds a name as the latest, unless it's here already. Its keys may repeat.
-pub fn Roll.add(edit self, name: Str, take keys: List<Text>) {
+//
+// Tracking a name takes more time and room, and saves `first_with_but` from going through it. It
+// changes no answer. A name that shares a key with a tracked one is always tracked too.
+pub fn Roll.add(edit self, name: Str, take keys: List<Text>, is_tracked: Bool = false) {
   claim if (old self).has(name) { identical(self, old self) } else { @keys_of(name) == old keys }
   claim every other: Text {
     other == name or @keys_of(other) == (old self).keys_of(other)
@@ -48,6 +53,7 @@ pub fn Roll.add(edit self, name: Str, take keys: List<Text>) {
   serial = @next_serial
   @next_serial += 1
   add_holder(edit @index, keys, serial, name)
+  if is_tracked or @overlaps.has_any_key(keys) { @overlaps.add(serial, keys) }
   @entries[name] = Entry { serial, keys }
 }
 
@@ -60,10 +66,12 @@ pub fn Roll.remove(edit self, name: Str) -> Bool {
 
   entry = @entries.swap_remove(name) else return false
   remove_holder(edit @index, entry.keys, entry.serial)
+  @overlaps.remove(entry.serial, entry.keys)
   true
 }
 
-// Gives one name's place to another, which has keys of its own.
+// Gives one name's place to another, which has keys of its own. Names can only be tracked in the
+// order that they came, so afterward none is.
 pub fn Roll.replace(edit self, former: Str, name: Str, take keys: List<Text>) {
   proved require @has(former) and not @has(name)
   claim not @has(former) and @keys_of(name) == old keys
@@ -77,6 +85,7 @@ pub fn Roll.replace(edit self, former: Str, name: Str, take keys: List<Text>) {
 
   entry = @entries.swap_remove(former) else panic("the name is on the roll")
   remove_holder(edit @index, entry.keys, entry.serial)
+  @overlaps = Overlaps.new()
   add_holder(edit @index, keys, entry.serial, name)
   @entries[name] = Entry { serial: entry.serial, keys }
 }
@@ -87,6 +96,9 @@ pub fn Roll.names(self) -> List<Text> {
 
   @in_order(@entries.keys())
 }
+
+// Says whether any name has one of these keys.
+pub fn Roll.has_any_key(self, keys: [Text]) -> Bool { keys.any(key => @index.has(key)) }
 
 // The earliest name that has this key.
 pub fn Roll.first_with(self, key: Str) -> Text? {
@@ -122,16 +134,25 @@ pub fn Roll.firsts_with(self, keys: [Text]) -> List<Text> {
   @in_order(names)
 }
 
-// The earliest name that has this key, but none of the `excluded` ones.
+// The earliest name that has this key, but none of the `excluded` ones. The only names that it
+// goes through are untracked ones that are excluded.
 pub fn Roll.first_with_but(self, key: Str, excluded: [Text]) -> Text? {
   if excluded.has(key) { return none }
   holders = try @index.get(key)
-  for (_, name) in holders.pairs() {
-    entry = @entries.get(name) else panic("the holders are on the roll")
-    if not entry.keys.any(each => excluded.has(each)) { return name }
+  for (serial, name) in holders.pairs() {
+    if not @holds_any(name, excluded) { return name }
+    if @overlaps.has(serial) {
+      first = try @overlaps.first_with_but(key, excluded)
+      return holders.get(first) else panic("the tracked names are on the roll")
+    }
   }
 
   none
+}
+
+fn Roll.holds_any(self, name: Str, keys: [Text]) -> Bool {
+  entry = @entries.get(name) else panic("the name is on the roll")
+  entry.keys.any(key => keys.has(key))
 }
 
 fn Roll.in_order(self, names: [Text]) -> List<Text> {

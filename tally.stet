@@ -75,4 +75,4 @@ fn span(n: Size) -> Size {
   n & -n
 }
 
-pub fn plus(a: Int, b: Int) -> Int { a.checked_add(b) else panic("counts of names are small") }
+fn plus(a: Int, b: Int) -> Int { a.checked_add(b) else panic("counts of names are small") }

@@ -16,6 +16,8 @@ fn main() {
   promptly("many members", 10s, () => check_members())
   promptly("a move", 30s, () => check_move())
   promptly("reserved names that all collide", 30s, () => check_reserved())
+  promptly("restyling many members", 10s, () => check_restyling())
+  promptly("restyling past many reserved names", 30s, () => check_restyling_past_reserved())
   promptly("long names", 30s, () => check_long_names())
 }
 
@@ -101,6 +103,44 @@ fn check_reserved() {
   for each in names { register.reserve(each) }
   for each in names.reversed() { confirm(register.release(each), "the latest is released") }
   confirm(register.sign_up(name) == :welcome, "nothing blocks the name any more")
+}
+
+fn check_restyling() {
+  names = users()
+  styled = List.filled_by(count, number => "User{number}")
+  var register = register_of(names)
+  for at in reverse 0..count {
+    confirm(register.restyle(styled[at]) == :restyled(names[at]), "each old spelling is given")
+  }
+
+  confirm(register.members() == styled, "the members keep their places")
+}
+
+// Each reserved name looks like the new spelling as typed, and has some key that few others have.
+// The member already collides with them all, by turns in small letters and in capitals.
+fn check_restyling_past_reserved() {
+  plain = "ab" + "i".repeat(17) + "l".repeat(17)
+  styled = "aB" + "I".repeat(17) + "l".repeat(17)
+  var register = register_of([plain])
+  for number in 1..=count / 2 {
+    bits = number.to_radix(2, 17)
+    register.reserve("aB" + "I".repeat(17) + bits.replace("0", "l"))
+    register.reserve("aB" + bits.replace("0", "I") + "l".repeat(17))
+  }
+
+  for _ in 0..count / 10 {
+    confirm(register.restyle(styled) == :restyled(plain), "none of them is in the way")
+    confirm(register.restyle(plain) == :restyled(styled), "the member can go back")
+  }
+
+  latest = "aB" + "l".repeat(34)
+  register.reserve(latest)
+  for _ in 0..count / 10 {
+    confirm(
+      register.restyle(styled) is :reserved(collision) and collision.name == latest,
+      "the one that's in the way is found behind the others",
+    )
+  }
 }
 
 fn reserved_for(answer: Answer) -> Text? {
