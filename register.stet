@@ -126,6 +126,7 @@ fn Register.explained(self, newcomer: Str, name: Str) -> Collision {
 // The members as they were typed, oldest first.
 pub fn Register.members(self) -> List<Text> {
   claim every name: Text { result.has(name) == @is_member(name) }
+  claim @member_roll.is_in_order(result)
 
   @member_roll.names()
 }

@@ -19,6 +19,9 @@ type Index = Map<Text, Holders>
 pub type Roll { entries: Map<Text, Entry>, index: Index, overlaps: Overlaps, next_serial: Int }
   claim is_valid(@index)
   claim every _, entry in @entries { entry.serial < @next_serial }
+  claim every one, first in @entries {
+    every other, second in @entries { one == other or first.serial != second.serial }
+  }
 
   // The index has each name under each of its keys, and has nothing else.
   claim every name, entry in @entries {
@@ -93,6 +96,7 @@ pub fn Roll.replace(edit self, former: Str, name: Str, take keys: List<Text>) {
 // All the names, earliest first.
 pub fn Roll.names(self) -> List<Text> {
   claim every name: Text { result.has(name) == @has(name) }
+  claim @is_in_order(result)
 
   @in_order(@entries.keys())
 }
@@ -137,13 +141,21 @@ pub fn Roll.firsts_with(self, keys: [Text]) -> List<Text> {
 // The earliest name that has this key, but none of the `excluded` ones. The only names that it
 // goes through are untracked ones that are excluded.
 pub fn Roll.first_with_but(self, key: Str, excluded: [Text]) -> Text? {
+  claim if result is some(name) {
+    @holds(name, key) and every each in excluded { not @holds(name, each) }
+  }
+
   if excluded.has(key) { return none }
   holders = try @index.get(key)
-  for (serial, name) in holders.pairs() {
-    if not @holds_any(name, excluded) { return name }
-    if @overlaps.has(serial) {
+  for next in holders.iter() {
+    prove holder(@index, key, next.key) == next.value
+    if not @holds_any(next.value, excluded) { return next.value }
+    if @overlaps.has(next.key) {
       first = try @overlaps.first_with_but(key, excluded)
-      return holders.get(first) else panic("the tracked names are on the roll")
+      found = holders.get(first) else panic("the tracked names are on the roll")
+      prove holder(@index, key, first) == found
+      if @holds_any(found, excluded) { panic("the counts leave out the names that are excluded") }
+      return found
     }
   }
 
@@ -157,6 +169,7 @@ fn Roll.holds_any(self, name: Str, keys: [Text]) -> Bool {
 
 fn Roll.in_order(self, names: [Text]) -> List<Text> {
   claim every name: Text { result.has(name) == names.has(name) }
+  claim @is_in_order(result)
 
   names.sorted_by(name => @entries.get(name)?.serial else panic("the names are on the roll"))
 }
@@ -190,6 +203,14 @@ pub spec fn Roll.keys_of(self, name: Str) -> List<Text>? { @entries.get(name)?.k
 
 // An earlier name has a lower place. It's none if the name isn't here.
 pub spec fn Roll.place_of(self, name: Str) -> Int? { @entries.get(name)?.serial }
+
+pub spec fn Roll.is_in_order(self, names: [Text]) -> Bool {
+  every at in 1..names.size {
+    @place_of(names[at - 1]) is some(earlier)
+      and @place_of(names[at]) is some(later)
+      and earlier <= later
+  }
+}
 
 pub spec fn Roll.has(self, name: Str) -> Bool { @keys_of(name) is not none }
 
