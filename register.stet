@@ -105,7 +105,15 @@ fn Register.answer_to(self, name: Str, keys: [Text]) -> Answer {
   prove every member in members { @is_member(member) and @collides(name, member) }
   if not members.is_empty() {
     prove @is_member(members[0]) and @collides(name, members[0])
-    return :looks_like(members.map(member => @explained(name, member)))
+    collisions = members.map(member => @explained(name, member))
+
+    // Without these steps, showing that no member is left out takes the prover's longer search.
+    prove every member: Text {
+      if @is_member(member) and @collides(name, member) { members.has(member) }
+    }
+
+    prove every at, member in members { collisions[at].name == member }
+    return :looks_like(collisions)
   }
 
   if @reserved_roll.firsts_with(keys).first() is some(reserved) {
