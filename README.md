@@ -41,6 +41,7 @@ demo/main.stet is a whole sign-up desk, which words some of the answers for itse
 | `register.ask(name)` | Returns the same answer, without anyone joining. |
 | `register.members()` | Lists the members, oldest first. |
 | `register.find(name)`, `register.remove(name)` | Return the member with the same small form, or none. A mere look-alike finds nobody. |
+| `register.restyle(name)` | Gives this spelling to the member that `find` would return, and returns a `Restyling`. |
 | `register.reserve(name)` | Keeps newcomers from any name that collides with it. It may be any text, and members stay. Reserving it again changes nothing. |
 | `register.reserved()` | Lists the reserved names, earliest first. |
 | `register.release(name)` | Releases the reserved name with exactly that text, and says whether there was one. |
@@ -68,6 +69,29 @@ A name gets the first of these that applies.
 A `Collision` has the other `name`, the two `forms` that matched with the newcomer's first, and their `pieces`. The forms are the newcomer's earliest that matches, and the other name's earliest that matches that. The pieces are those of `table.explain`, if it has any. If the forms only match once their accents are put in order, those accents share a piece.
 
 Scripts are checked on the name as it was typed. So give ranges both to accented letters, such as U+00E9, and to the marks that can be typed after a letter, such as U+0301.
+
+### Restyling
+`restyle` lets a member change their capitals, or how their accents are typed. They're kept exactly as newly typed, in the same place in the list, and the old spelling is forgotten. The spelling that they already have succeeds, and changes nothing.
+
+```stet
+match register.restyle("PayPal") {
+  :restyled(former) => Console.print("{former} is now PayPal")
+  else => Console.print("nothing has changed")
+}
+```
+
+A `Restyling` is the first of these that applies, and only the last changes the register. Print it after the new spelling, as you would an answer.
+
+| Restyling | If | It has |
+|-|-|-|
+| `:no_such_member` | No member has the same small form | |
+| `:blank` | The new spelling's key as typed is empty | |
+| `:looks_like(collisions)` | It collides with other members | A `Collision` for each, oldest first |
+| `:reserved(collision)` | It collides with a reserved name that the member doesn't already collide with | A `Collision` for the earliest of those |
+| `:mixed(mixing)` | It mixes scripts | The unexpected characters, and their places |
+| `:restyled(former)` | None of those applies | The spelling that the member had |
+
+New capitals can make a new collision. "paypai" can be a member beside "PayPal", but can't then become "PayPaI".
 
 ### New rules
 `moved_to` tries the members, oldest first, against those that it has kept so far, and ignores all reserved names. Its report has a `TurnedAway`, with the `name` and its `answer`, for each one that isn't kept. The reserved names carry over, and the names in the report are reserved after them, so that no stranger takes one.
@@ -140,6 +164,8 @@ These take a name's four forms and their keys as the code makes them. Making the
 - Any other answer is the first that applies. `:taken` gives a member with the same small form, `:looks_like` gives all the members that the name collides with and no others, and `:reserved` gives a reserved name that it collides with. The pieces of each collision join up to its two forms.
 - `find` and `remove` give the member with the same small form, and none if there's none.
 - Signing up, removing, reserving and releasing add or take away just the one name, and change no rule. The two lists have exactly the members and the reserved names.
+- Restyling changes nobody's place, no other member's spelling, no reserved name and no rule. If it isn't done, or the member has that spelling already, the register is exactly as it was. `members()` is in the order of those places.
+- A restyle says `:no_such_member` exactly when `find` gives nobody. Any other refusal's reason is true of the new spelling, and a spelling that none of the reasons fits is accepted, with the old one given back. So a reserved name that the member already collides with never stands in the way. That the other reserved names always do is only tested.
 - A new or moved register has your scripts, and a table that's right for your pairs in NFD. After a move, each old member is a member or is in the report, and nobody else is. The reserved names are the old ones and those in the report.
 
 **Skeletons**
@@ -162,9 +188,10 @@ These take a name's four forms and their keys as the code makes them. Making the
 - The characters pointed out are exactly those that are neither neutral nor expected. There's at least one, and each has its right script and place in bytes.
 
 ## What's checked on every call
-The proofs above rest on these checks in `Table.new`.
+The proofs above rest on these checks, of which the first two are in `Table.new`.
 - The two sides of each of your pairs clash. Otherwise the table is refused as a conflict, and it's proved that this never happens to one that could be settled.
 - Stet's `graph.dependency_order` makes no claims, so its answer is checked: an order has every character that's replaced, each after its parts, and a cycle is a real one. A wrong answer would panic.
+- Where many reserved names collide with a member, `restyle` finds the one that's in the way by counting. It checks that the member doesn't already collide with that one, and would panic otherwise.
 
 ## What's only tested
 - That the package's `panic` lines, those checks among them, are never reached.
@@ -174,6 +201,7 @@ The proofs above rest on these checks in `Table.new`.
 - How a tie between expected scripts is broken, the order in which scripts are listed, and the wording of messages.
 - The way to normalize names that's shown above, and its limit.
 - A register's forms and keys, every "oldest" and "earliest", which two forms explain a collision and how they're cut, who is kept by a move and the answers in its report, and the way to restore a register. These are compared with a slow model, apart from the cuts between reordered accents, which are tried on all short names.
+- That restyling misses no reserved name that stands in the way, and gives the earliest. This is compared with a slow model too.
 - Which pairs a register refuses.
 - The demo.
-- Speed, on large inputs: Unicode's decompositions, a range for every character, chains of 200,000 pairs, a pair of 50,000 characters and names of a million characters each take about a second or less. Signing up 200,000 names and removing them takes about a second, and reserving and releasing as many that all collide takes about as long.
+- Speed, on large inputs: Unicode's decompositions, a range for every character, chains of 200,000 pairs, a pair of 50,000 characters and names of a million characters each take about a second or less. Signing up 200,000 names and removing them takes about a second, and reserving and releasing as many that all collide takes about as long. So does restyling 200,000 members. With 200,000 reserved names that collide with the member, a restyle takes 10 to 40 microseconds.

@@ -154,11 +154,12 @@ fn piece_count(answer: Answer) -> Int? {
 fn check_long_names() {
   size = 300_000
   run = "e" + "\u{323}".repeat(size) + "\u{301}".repeat(size)
-  register = register_of(["m".repeat(size), run, "e\u{323}\u{301}".repeat(size)])
+  var register = register_of(["m".repeat(size), run, "e\u{323}\u{301}".repeat(size)])
   confirm(piece_count(register.ask("Rn" + "rn".repeat(size - 1))) == size, "each m is a piece")
 
   swapped = "e" + "\u{301}".repeat(size) + "\u{200b}" + "\u{323}".repeat(size)
   confirm(piece_count(register.ask(swapped)) == 2, "a long run of accents is one piece")
   many = "e\u{301}\u{200b}\u{323}".repeat(size)
   confirm(piece_count(register.ask(many)) == 2 * size, "each short run is a piece")
+  confirm(register.restyle(run.upper_ascii()) == :restyled(run), "a long name can be restyled")
 }
