@@ -154,21 +154,25 @@ A register is built on these, which you can also use by themselves. A table does
 | `:no_such_neutral` | `neutral` has a script that no range has, other than "Common", "Inherited" or "Unknown" |
 
 ## What's proved
-The proofs are about calls that return or are refused. They take the claims of Stet's own libraries as given. They cover the text that you pass in, and not any normalizing that you do before or after.
+The proofs are about calls that return or are refused. They take the claims of Stet's own libraries as given. Changing case and putting text in NFD aren't covered, whether you do it or a register does.
 
 **The register**
 
-These take a name's four forms and their keys as the code makes them. Making them is only tested.
+These go by a name's four forms and their keys, and by your pairs in NFD. That a register makes those correctly is only tested. So is every "oldest" and "earliest".
 - No two members ever collide, and none is blank or mixed, whatever is done to the register.
 - A name is welcome exactly when it isn't blank or mixed and collides with no member or reserved name.
 - Any other answer is the first that applies. `:taken` gives a member with the same small form, `:looks_like` gives all the members that the name collides with and no others, and `:reserved` gives a reserved name that it collides with. The pieces of each collision join up to its two forms.
 - `find` and `remove` give the member with the same small form, and none if there's none.
-- Signing up, removing, reserving and releasing add or take away just the one name, and change no rule. The two lists have exactly the members and the reserved names.
-- Restyling changes nobody's place, no other member's spelling, no reserved name and no rule. If it isn't done, or the member has that spelling already, the register is exactly as it was. `members()` is in the order of those places.
-- A restyle says `:no_such_member` exactly when `find` gives nobody. Any other refusal's reason is true of the new spelling, and a spelling that none of the reasons fits is accepted, with the old one given back. So a reserved name that the member already collides with never stands in the way. That the other reserved names always do is only tested.
-- A new or moved register has your scripts, and a table that's right for your pairs in NFD. After a move, each old member is a member or is in the report, and nobody else is. The reserved names are the old ones and those in the report.
+- Signing up, removing, reserving and releasing add or take away just the one name, and change no rule. `members()` and `reserved()` list exactly the members and the reserved names.
+- Restyling changes nobody's place in `members()`, no other member's spelling, no reserved name and no rule. If it isn't done, or the member has that spelling already, the register is exactly as it was.
+- A restyle says `:no_such_member` exactly when `find` gives nobody. It's only refused for a reason that's true of the new spelling. Otherwise it's done, and gives back the old one.
+- A restyle is never refused for a reserved name that the member already collides with. Part of that is checked on every call, as below. That the other reserved names always stand in the way is only tested.
+- A new or moved register uses the scripts and pairs that you gave it.
+- A move loses nobody: each old member is kept or is in the report, and nobody else is. Which of the two is only tested. The reserved names are then the old ones and those in the report.
 
 **Skeletons**
+
+These are proved for a table, and not for a register. Swapping one accent for another can get past a register, as Pairs explains.
 - The skeleton of a skeleton is itself, and two names clash exactly when their skeletons are equal.
 - Two names clash exactly when some chain of swaps, each of one side of a pair for the other, leads from one to the other. swaps.stet defines that from your pairs alone.
 - A skeleton is the longest spelling of the name that has no invisible characters. Among those as long, it has the lowest code point at each place.
@@ -177,7 +181,7 @@ These take a name's four forms and their keys as the code makes them. Making the
 
 **Building a table**
 - It always ends. In a table that's accepted, no name clashes with itself plus visible text, so pairs that would expand forever are never accepted. No character is replaced by more than `max_expansion`.
-- It's refused only if no mapping of each character to a final form could give the clashes above within `max_expansion`, while hiding only the characters that NOTES.md calls invisible. So the order of the pairs doesn't decide whether it's accepted. Both leave out a `max_expansion` of 0.
+- Pairs are refused only if they can't be settled. That means that no mapping could give the clashes above, keep within `max_expansion` and hide only invisible characters, as NOTES.md defines those. So the order of the pairs doesn't decide whether they're accepted. Neither is proved for a `max_expansion` of 0.
 - In `:expands_forever`, your pairs lead from each character to visible text that has the next, and at least once to more than that. In `:too_long`, they lead from the character to more visible text than the limit. In `:conflict`, the pair is one of yours, the two texts differ, and your pairs lead from each side to its text.
 
 **Scripts**
