@@ -21,3 +21,26 @@ The program does as README.md or NOTES.md says in each of these, but a user coul
 6. **A restyle can't always be undone** (the open question in NOTES.md). "PayPaI" joins, and "PayPal" is reserved. The member restyles to "paypai", and is then refused their old spelling.
 7. **Turkish and Greek members can't use their own capitals.** Restyling "ılık" to "Ilık", "ismail" to "İsmail" or "οδός" to "ΟΔΟΣ" says that there's no such member.
 8. **Reserved names that collide with a member and with one another take about 3 KB each.** 200,000 capitalizations of one name took 620 MB if it was a member's, and 160 MB if not.
+
+## 2027-01-07, a second look, where the first didn't go
+**No bug was found.** The eight gaps above are still open.
+
+### What was tried
+All of it went through a separate program that added the package with `stet add`.
+- Real data, from ICU 72: Unicode's 6,311 confusable pairs, its scripts and its invisible characters. With the 5,247 pairs that gap 9 leaves, a register caught all but 36 of 200,000 pairs of names that ICU calls confusable. Those 36 all had accents, and the eight shortest were gap 3, which the real list has in 55 of its pairs.
+- 60,000 random sets of scripts, with odd ranges, mixtures and neutral lists, and 590,000 names. Faults, ties, places and the messages for mixed names agreed with a fresh Python model.
+- 500,000 sign-ups under 6,250 odd tables, which paired accents with letters and with runs of accents. Every answer and message agreed with a model, and no piece could be cut smaller.
+- Every character's NFD, combining order and capitals, against Node's Unicode 17. Each character's other cases found its member and restyled it, apart from "ı" (gap 7).
+- A register that was copied, saved and restored, or moved to the same rules. In 400 runs, it answered the next 300 steps as the original did.
+- Four tasks signing up look-alikes in one shared register, builds for JavaScript and WebAssembly, the demo, and the edges of `max_expansion`.
+- 400,000 rounds of joining, restyling, reserving and leaving, with no growth in memory. A move of 400,000 sign-ups under the real pairs, and a run of 800,000 mixed accents, each took about as long per item as one an eighth of the size.
+
+### For the owner to decide
+README.md or NOTES.md allows each of these, but a user could be hurt. The numbers go on from those above, and the worst comes first.
+
+9. **A register refuses Unicode's own list of confusables.** `Table.new` accepts it. `Register.new` gives a conflict, since "Ő" ~ "Ö" is "O" U+030B ~ "O" U+0308 in NFD. It names one pair at a time, and not as it was passed, and 16 have to go. Leaving out the 1,064 pairs whose first side changes in NFD works too. Should a register accept such pairs, or README.md say which to leave out?
+10. **A name typed backward gives a perfect copy.** U+202E "lapyap" shows as "paypal", and is welcome beside it, with Unicode's scripts and with U+202E paired with "". So the advice for invisible characters doesn't help. Giving U+202E a script of its own gets the name refused as mixed, but README.md doesn't say so. Should a register refuse the characters that change direction?
+11. **So does a space at either end.** With Unicode's pairs, scripts and invisible characters, "paypal ", " paypal" and "paypal" with a newline are all welcome beside "paypal". Pairing " " with "" stops the first two, but also ignores spaces inside names. Should README.md tell callers to trim?
+12. **One padded name can make a move run out of memory.** With no pairs, sign up "x" followed by 20,000 of U+200B, and then 2,000 names that are "x" and 11 of U+200B or U+200C. That's about 130 KB of names. A move that pairs both characters with "", as one would to mend gap 4, took 10 seconds and 5.9 GB, since each of the 2,000 answers has a piece for every character of the long name. Should README.md tell callers to limit a name's length?
+13. **A dotless i with a dot passes for "i".** "adm" U+0131 U+0307 "n" is welcome beside "admin" under Unicode's pairs. Pairing "i" with U+0131 U+0307 catches it, but is refused as expanding forever once U+0131 ~ "i" is there too. Should one table be able to have both?
+14. **Two names can print alike in a message.** A member named with the eight characters `<U+0430>`, and one named with U+0430 itself, both give `is taken by "<U+0430>"`. A `"` in a name isn't escaped either. Should `<` and `"` be written as code points?
