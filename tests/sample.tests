@@ -12,12 +12,15 @@ pub const usual_pairs: List<Pair> = [
 
 pub fn usual_scripts(mixtures: [List<Text>] = []) -> Scripts {
   ranges = [
-    ScriptRange { first: '0', last: '9', script: "Common" },
-    ScriptRange { first: '\u{200b}', last: '\u{200b}', script: "Common" },
+    ScriptRange { first: '\u{0}', last: '@', script: "Common" },
+    ScriptRange { first: '\u{a0}', last: '\u{a0}', script: "Common" },
+    ScriptRange { first: '\u{2000}', last: '\u{206f}', script: "Common" },
     ScriptRange { first: 'A', last: 'Z', script: "Latin" },
     ScriptRange { first: 'a', last: 'z', script: "Latin" },
     ScriptRange { first: '\u{c0}', last: '\u{24f}', script: "Latin" },
+    ScriptRange { first: '\u{1e00}', last: '\u{1eff}', script: "Latin" },
     ScriptRange { first: '\u{300}', last: '\u{36f}', script: "Inherited" },
+    ScriptRange { first: '\u{64e}', last: '\u{64e}', script: "Inherited" },
     ScriptRange { first: '\u{400}', last: '\u{4ff}', script: "Cyrillic" },
   ]
 
