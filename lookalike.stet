@@ -23,6 +23,7 @@ part explaining
 part scripts
 part strays
 part collisions
+part hiding
 part register
 part restyling
 part proofs/skeletons

@@ -34,9 +34,11 @@ pub Answer is Shown {
 pub type Register { table: Table, scripts: Scripts, member_roll: Roll, reserved_roll: Roll }
   claim has_right_keys(@member_roll, @table) and has_right_keys(@reserved_roll, @table)
 
-  // No member is blank or mixed, and no two collide.
+  // No member is blank, is mixed or hides a character, and no two collide.
   claim every name: Text {
-    if @is_member(name) { not @is_blank(name) and not @scripts.is_mixed(name) }
+    if @is_member(name) {
+      not @is_blank(name) and not @scripts.is_mixed(name) and not @hides(name)
+    }
   }
 
   claim every one: Text {
@@ -270,6 +272,8 @@ pub spec fn Register.is_member(self, name: Str) -> Bool { @member_roll.has(name)
 pub spec fn Register.is_reserved(self, name: Str) -> Bool { @reserved_roll.has(name) }
 
 pub spec fn Register.is_blank(self, name: Str) -> Bool { @table.keys_of(name).first() == "" }
+
+pub spec fn Register.hides(self, name: Str) -> Bool { hides_any(name.char_list()) }
 
 // Some form of one name looks like some form of the other.
 pub spec fn Register.collides(self, one: Str, other: Str) -> Bool {
