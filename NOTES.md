@@ -14,8 +14,8 @@
 8. The two texts in a conflict differ, and my pairs lead from each side to its text.
 9. The same pairs give the same skeletons in every version, since people have stored them.
 10. A neutral list is refused exactly when it has a script that isn't "Common", "Inherited" or "Unknown" and that none of my ranges has, unless something else is refused first.
-11. No two members of a register ever collide, and none is blank or mixed, whatever is done to the register.
-12. A name is welcome exactly when it isn't blank or mixed and collides with no member or reserved name.
+11. No two members of a register ever collide, and none is blank, is mixed or hides a character, whatever is done to the register.
+12. A name is welcome exactly when it isn't blank or mixed, hides no character, and collides with no member or reserved name.
 13. A register changes no answer of a table or of scripts. Its capitals and its NFD are its own.
 14. Signing up, finding, removing, restyling, reserving and releasing don't slow down as a register grows.
 15. Restyling changes nobody's place, no other member's spelling, and no reserved name.
@@ -39,7 +39,7 @@
 - Only the form as typed decides whether a name is blank. If another form's key is empty, it looks like any other form with an empty key.
 - Where accents have to be put in order, the pieces are still as small as they can be, so an accent that's already in its place is a piece of its own. Each piece's `skeleton` is then in NFD.
 - A name that's released and reserved again is the latest. A member who's turned away by a move, and whose name was reserved already, keeps that place in the list.
-- Rule 11 holds for restyling too, so a new spelling that's blank, is mixed or collides with another member is refused.
+- Rule 11 holds for restyling too, so a new spelling that's blank, is mixed, hides a character or collides with another member is refused.
 - The reserved names that a member "already collides with" go by the spelling that they have now. So one who restyles away from a reserved name can't restyle back.
 - The demo answers "has nothing visible" to a blank name.
 - Messages write anything but printable ASCII as a code point, such as `<U+0430>`.

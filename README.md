@@ -64,11 +64,16 @@ A name gets the first of these that applies.
 | `:looks_like(collisions)` | It collides with members | A `Collision` for each, oldest first |
 | `:reserved(collision)` | It collides with a reserved name | A `Collision` for the earliest |
 | `:mixed(mixing)` | It mixes scripts | The unexpected characters, and their places in the name as typed |
+| `:hides(hidden)` | It hides a character | The first such `char`, and its place `at`, in bytes from the start of the name as typed |
 | `:welcome` | None of those applies | |
 
 A `Collision` has the other `name`, the two `forms` that matched with the newcomer's first, and their `pieces`. The forms are the newcomer's earliest that matches, and the other name's earliest that matches that. The pieces are those of `table.explain`, if it has any. If the forms only match once their accents are put in order, those accents share a piece.
 
 Scripts are checked on the name as it was typed. So give ranges both to accented letters, such as U+00E9, and to the marks that can be typed after a letter, such as U+0301.
+
+### Hidden characters
+A name hides each of these, which could make it a perfect copy of another.
+- A character that changes direction, whatever your pairs say: U+061C, U+200E, U+200F, U+202A to U+202E, or U+2066 to U+2069. U+202E "lapyap" shows as "paypal".
 
 ### Restyling
 `restyle` lets a member change their capitals, or how their accents are typed. They're kept exactly as newly typed, in the same place in the list, and the old spelling is forgotten. The spelling that they already have succeeds, and changes nothing.
@@ -89,6 +94,7 @@ A `Restyling` is the first of these that applies, and only the last changes the 
 | `:looks_like(collisions)` | It collides with other members | A `Collision` for each, oldest first |
 | `:reserved(collision)` | It collides with a reserved name that the member doesn't already collide with | A `Collision` for the earliest of those |
 | `:mixed(mixing)` | It mixes scripts | The unexpected characters, and their places |
+| `:hides(hidden)` | It hides a character | The first such character, and its place |
 | `:restyled(former)` | None of those applies | The spelling that the member had |
 
 New capitals can make a new collision. "paypai" can be a member beside "PayPal", but can't then become "PayPaI".

@@ -2,11 +2,53 @@
 
 part of lookalike
 
+// A character that a name hides. It starts `at` bytes into the name.
+pub data Hidden { at: Size, char: Char }
+
+pub Hidden is Shown {
+  fn text(self) -> Text { "{quoted("{@char}")} at byte {@at}" }
+}
+
+// Returns the first character that a name hides, or none if it hides none.
+fn first_hidden(name: Str) -> Hidden? {
+  claim (result is not none) == hides_any(name.char_list())
+  claim if result is some(hidden) { is_first_hidden(name, hidden) }
+
+  chars = name.char_list()
+  var at: Size = 0
+  for index, c in chars {
+    invariant at == size_in_bytes(chars[..index])
+    invariant every earlier in 0..index { not is_hidden(chars, earlier) }
+
+    if changes_direction(c) { return Hidden { at, char: c } }
+    at += c.utf8_size()
+  }
+
+  none
+}
+
 // These can put the characters around them in another order, so it's no help to ignore them.
 fn changes_direction(c: Char) -> Bool {
   c is '\u{61c}' | '\u{200e}' | '\u{200f}' | '\u{202a}'..='\u{202e}' | '\u{2066}'..='\u{2069}'
 }
 
-pub spec fn hides_any(chars: [Char]) -> Bool {
-  any c in chars { changes_direction(c) }
+pub spec fn is_hidden(chars: [Char], index: Int) -> Bool {
+  chars.get(index) is some(c) and changes_direction(c)
 }
+
+pub spec fn hides_any(chars: [Char]) -> Bool {
+  any index in 0..chars.size { is_hidden(chars, index) }
+}
+
+// The name hides this character at this place, and none before it.
+pub spec fn is_first_hidden(name: Str, hidden: Hidden) -> Bool {
+  chars = name.char_list()
+  any index, c in chars {
+    c == hidden.char
+      and hidden.at == size_in_bytes(chars[..index])
+      and is_hidden(chars, index)
+      and every earlier in 0..index { not is_hidden(chars, earlier) }
+  }
+}
+
+pub spec fn size_in_bytes(chars: [Char]) -> Int { chars.sum(c => c.utf8_size()) }

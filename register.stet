@@ -14,6 +14,8 @@ pub type Answer =
   | reserved(Collision)
   // The name mixes scripts. The places are in the name as it was typed.
   | mixed(Mixing)
+  // This is the first character that the name hides. Its place is in the name as it was typed.
+  | hides(Hidden)
   | welcome
 
 // The text goes after the name, as in "{name} {answer}".
@@ -25,6 +27,7 @@ pub Answer is Shown {
       :looks_like(collisions) => "looks like {collisions.map(each => "{each}").join(" and ")}"
       :reserved(collision) => "is reserved for {collision}"
       :mixed(mixing) => "mixes scripts: {mixing}"
+      :hides(hidden) => "hides {hidden}"
       :welcome => "is welcome"
     }
   }
@@ -124,6 +127,7 @@ fn Register.answer_to(self, name: Str, keys: [Text]) -> Answer {
   }
 
   if @scripts.mixing(name) is some(mixing) { return :mixed(mixing) }
+  if first_hidden(name) is some(hidden) { return :hides(hidden) }
   :welcome
 }
 
@@ -295,6 +299,7 @@ pub spec fn Register.is_unlike_reserved(self, name: Str) -> Bool {
 pub spec fn Register.admits(self, name: Str) -> Bool {
   not @is_blank(name)
     and not @scripts.is_mixed(name)
+    and not @hides(name)
     and @is_unlike_members(name)
     and @is_unlike_reserved(name)
 }
@@ -322,6 +327,10 @@ pub spec fn Register.is_due(self, name: Str, answer: Answer) -> Bool {
       and collision.joins_up()
     :mixed(mixing) =>
       @is_unlike_members(name) and @is_unlike_reserved(name) and @scripts.mixing(name) == mixing
+    :hides(hidden) => @is_unlike_members(name)
+      and @is_unlike_reserved(name)
+      and not @scripts.is_mixed(name)
+      and is_first_hidden(name, hidden)
     :welcome => @admits(name)
   }
 }

@@ -15,6 +15,8 @@ pub type Restyling =
   | reserved(Collision)
   // It mixes scripts. The places are in the new spelling.
   | mixed(Mixing)
+  // This is the first character that it hides. The place is in the new spelling.
+  | hides(Hidden)
   // It's done, and this is the spelling that the member had.
   | restyled(Text)
 
@@ -27,6 +29,7 @@ pub Restyling is Shown {
       :looks_like(collisions) => "{Answer.looks_like(collisions)}"
       :reserved(collision) => "{Answer.reserved(collision)}"
       :mixed(mixing) => "{Answer.mixed(mixing)}"
+      :hides(hidden) => "{Answer.hides(hidden)}"
       :restyled(former) => "replaces {quoted(former)}"
     }
   }
@@ -92,7 +95,8 @@ fn Register.objection_to(self, name: Str, keys: [Text], member: Str) -> Restylin
     return :reserved(@explained(name, reserved))
   }
 
-  :mixed(try @scripts.mixing(name))
+  if @scripts.mixing(name) is some(mixing) { return :mixed(mixing) }
+  :hides(try first_hidden(name))
 }
 
 // An older member has a lower place. It's none for anyone else.
@@ -128,7 +132,12 @@ pub spec fn Register.is_due_to(self, member: Str, name: Str, restyling: Restylin
       and not @collides(member, collision.name)
       and collision.joins_up()
     :mixed(mixing) => @is_unlike_others(member, name) and @scripts.mixing(name) == mixing
-    :restyled(former) =>
-      former == member and @is_unlike_others(member, name) and not @scripts.is_mixed(name)
+    :hides(hidden) => @is_unlike_others(member, name)
+      and not @scripts.is_mixed(name)
+      and is_first_hidden(name, hidden)
+    :restyled(former) => former == member
+      and @is_unlike_others(member, name)
+      and not @scripts.is_mixed(name)
+      and not @hides(name)
   }
 }

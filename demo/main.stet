@@ -47,7 +47,7 @@ fn Desk.sign_up(edit self, name: Str) -> Text {
   match answer {
     :taken(_) => "is taken"
     :looks_like(collisions) => "looks like {collisions.map(each => briefly(each)).join("; ")}"
-    :blank | :reserved(_) | :mixed(_) | :welcome => "{answer}"
+    :blank | :reserved(_) | :mixed(_) | :hides(_) | :welcome => "{answer}"
   }
 }
 

@@ -1,5 +1,5 @@
 // Compares a register with a slow model that keeps two lists, and compares every two names.
-import lookalike { Answer, Collision, Pair, Register, Restyling, Scripts, Table }
+import lookalike { Answer, Collision, Hidden, Pair, Register, Restyling, Scripts, Table }
 import random
 import unicode
 import ./sample { usual_pairs, usual_scripts }
@@ -40,6 +40,17 @@ fn Model.find(self, name: Str) -> Text? {
   @members.first_where(member => forms(member)[1] == forms(name)[1])
 }
 
+const direction_changers =
+  "\u{61c}\u{200e}\u{200f}\u{202a}\u{202b}\u{202c}\u{202d}\u{202e}\u{2066}\u{2067}\u{2068}\u{2069}"
+
+fn Model.hidden(self, name: Str) -> Hidden? {
+  for (at, c) in unicode.char_indices(name) {
+    if direction_changers.contains("{c}") { return Hidden { at, char: c } }
+  }
+
+  none
+}
+
 fn Model.ask(self, name: Str) -> Answer {
   if @key(name) == "" { return :blank }
   if @find(name) is some(member) { return :taken(member) }
@@ -49,7 +60,8 @@ fn Model.ask(self, name: Str) -> Answer {
     if @collision(name, reserved) is some(collision) { return :reserved(collision) }
   }
 
-  if @scripts.mixing(name) is some(mixing) { :mixed(mixing) } else { :welcome }
+  if @scripts.mixing(name) is some(mixing) { return :mixed(mixing) }
+  if @hidden(name) is some(hidden) { :hides(hidden) } else { :welcome }
 }
 
 // Signs the name up, and checks the answer that the register gave it.
@@ -75,7 +87,8 @@ fn Model.restyling(self, name: Str) -> Restyling {
     if @collision(name, reserved) is some(collision) { return :reserved(collision) }
   }
 
-  if @scripts.mixing(name) is some(mixing) { :mixed(mixing) } else { :restyled(member) }
+  if @scripts.mixing(name) is some(mixing) { return :mixed(mixing) }
+  if @hidden(name) is some(hidden) { :hides(hidden) } else { :restyled(member) }
 }
 
 // Restyles a member, and checks what the register said of it.
@@ -109,6 +122,7 @@ const groups: List<List<Text>> = [
   ["a", "A", "\u{430}", "\u{410}", "\u{200b}"],
   ["m", "M", "rn", "RN", "ß", "ss"],
   ["\u{e9}", "E\u{323}\u{301}", "e\u{301}\u{200b}\u{323}", "\u{345}", "\u{200b}"],
+  ["i", "I", "\u{202e}"],
 ]
 
 fn any_name(edit rng: random.Rng) -> Text {
@@ -141,7 +155,8 @@ fn recased(edit rng: random.Rng, name: Str) -> Text {
 }
 
 fn any_rules(edit rng: random.Rng) -> (List<Pair>, Scripts) {
-  pairs = (usual_pairs + [("L", "\u{c9}"), ("ı", "")]).filter(_ => rng.below(3) > 0)
+  pairs =
+    (usual_pairs + [("L", "\u{c9}"), ("ı", ""), ("\u{202e}", "")]).filter(_ => rng.below(3) > 0)
   (pairs, if rng.below(2) == 0 { usual_scripts() } else { usual_scripts([["Latin", "Cyrillic"]]) })
 }
 
@@ -213,6 +228,7 @@ test "a register agrees with the model, and its members never collide" (seed: u3
   members = register.members()
   for at, member in members {
     expect model.key(member) != "" and not model.scripts.is_mixed(member)
+    expect model.hidden(member) is none
     expect members[..at].all(older => model.collision(member, older) is none)
   }
 }
