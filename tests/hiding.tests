@@ -13,6 +13,11 @@ test "a name that's typed backward can't pass for a member's" {
   expect register.members() == ["paypal"]
 }
 
+test "a space at either end doesn't make a new name" {
+  var register = register_of(["paypal", "anna lee"])
+  expect register.sign_up(each("paypal ", " paypal", " ")) != :welcome
+}
+
 test "a hidden character is put into words" {
   expect "{register_of([]).ask("\u{e9}\u{200f}a\u{202e}")}" == `hides "<U+200F>" at byte 2`
 }
