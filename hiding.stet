@@ -10,15 +10,15 @@ pub Hidden is Shown {
 }
 
 // Returns the first character that a name hides, or none if it hides none.
-fn first_hidden(name: Str) -> Hidden? {
-  claim (result is not none) == hides_any(name.char_list())
-  claim if result is some(hidden) { is_first_hidden(name, hidden) }
+fn Table.first_hidden(self, name: Str) -> Hidden? {
+  claim (result is not none) == @hides_any(name.char_list())
+  claim if result is some(hidden) { @is_first_hidden(name, hidden) }
 
   chars = name.char_list()
   var at: Size = 0
   for index, c in chars {
     invariant at == size_in_bytes(chars[..index])
-    invariant every earlier in 0..index { not is_hidden(chars, earlier) }
+    invariant every earlier in 0..index { not @is_hidden(chars, earlier) }
 
     if changes_direction(c) { return Hidden { at, char: c } }
     at += c.utf8_size()
@@ -32,22 +32,37 @@ fn changes_direction(c: Char) -> Bool {
   c is '\u{61c}' | '\u{200e}' | '\u{200f}' | '\u{202a}'..='\u{202e}' | '\u{2066}'..='\u{2069}'
 }
 
-pub spec fn is_hidden(chars: [Char], index: Int) -> Bool {
-  chars.get(index) is some(c) and changes_direction(c)
+// The character's key is empty.
+fn Table.is_invisible(self, c: Char) -> Bool { @key(unicode.nfd("{c}")).is_empty() }
+
+pub spec fn Table.is_hidden(self, chars: [Char], index: Int) -> Bool {
+  chars.get(index) is some(c)
+    and (changes_direction(c)
+      or (not @is_invisible(c) and c.is_space() and @is_at_end(chars, index)))
 }
 
-pub spec fn hides_any(chars: [Char]) -> Bool {
-  any index in 0..chars.size { is_hidden(chars, index) }
+// Only white space and invisible characters lie between this character and one end or the other.
+pub spec fn Table.is_at_end(self, chars: [Char], index: Int) -> Bool {
+  (every before in 0..chars.size {
+    if before < index { chars[before].is_space() or @is_invisible(chars[before]) }
+  })
+    or every after in 0..chars.size {
+      if after > index { chars[after].is_space() or @is_invisible(chars[after]) }
+    }
+}
+
+pub spec fn Table.hides_any(self, chars: [Char]) -> Bool {
+  any index in 0..chars.size { @is_hidden(chars, index) }
 }
 
 // The name hides this character at this place, and none before it.
-pub spec fn is_first_hidden(name: Str, hidden: Hidden) -> Bool {
+pub spec fn Table.is_first_hidden(self, name: Str, hidden: Hidden) -> Bool {
   chars = name.char_list()
   any index, c in chars {
     c == hidden.char
       and hidden.at == size_in_bytes(chars[..index])
-      and is_hidden(chars, index)
-      and every earlier in 0..index { not is_hidden(chars, earlier) }
+      and @is_hidden(chars, index)
+      and every earlier in 0..index { not @is_hidden(chars, earlier) }
   }
 }
 

@@ -127,7 +127,7 @@ fn Register.answer_to(self, name: Str, keys: [Text]) -> Answer {
   }
 
   if @scripts.mixing(name) is some(mixing) { return :mixed(mixing) }
-  if first_hidden(name) is some(hidden) { return :hides(hidden) }
+  if @table.first_hidden(name) is some(hidden) { return :hides(hidden) }
   :welcome
 }
 
@@ -277,7 +277,7 @@ pub spec fn Register.is_reserved(self, name: Str) -> Bool { @reserved_roll.has(n
 
 pub spec fn Register.is_blank(self, name: Str) -> Bool { @table.keys_of(name).first() == "" }
 
-pub spec fn Register.hides(self, name: Str) -> Bool { hides_any(name.char_list()) }
+pub spec fn Register.hides(self, name: Str) -> Bool { @table.hides_any(name.char_list()) }
 
 // Some form of one name looks like some form of the other.
 pub spec fn Register.collides(self, one: Str, other: Str) -> Bool {
@@ -330,7 +330,7 @@ pub spec fn Register.is_due(self, name: Str, answer: Answer) -> Bool {
     :hides(hidden) => @is_unlike_members(name)
       and @is_unlike_reserved(name)
       and not @scripts.is_mixed(name)
-      and is_first_hidden(name, hidden)
+      and @table.is_first_hidden(name, hidden)
     :welcome => @admits(name)
   }
 }

@@ -96,7 +96,7 @@ fn Register.objection_to(self, name: Str, keys: [Text], member: Str) -> Restylin
   }
 
   if @scripts.mixing(name) is some(mixing) { return :mixed(mixing) }
-  :hides(try first_hidden(name))
+  :hides(try @table.first_hidden(name))
 }
 
 // An older member has a lower place. It's none for anyone else.
@@ -134,7 +134,7 @@ pub spec fn Register.is_due_to(self, member: Str, name: Str, restyling: Restylin
     :mixed(mixing) => @is_unlike_others(member, name) and @scripts.mixing(name) == mixing
     :hides(hidden) => @is_unlike_others(member, name)
       and not @scripts.is_mixed(name)
-      and is_first_hidden(name, hidden)
+      and @table.is_first_hidden(name, hidden)
     :restyled(former) => former == member
       and @is_unlike_others(member, name)
       and not @scripts.is_mixed(name)
