@@ -72,8 +72,9 @@ A `Collision` has the other `name`, the two `forms` that matched with the newcom
 Scripts are checked on the name as it was typed. So give ranges both to accented letters, such as U+00E9, and to the marks that can be typed after a letter, such as U+0301.
 
 ### Hidden characters
-A name hides each of these, which could make it a perfect copy of another.
+A name hides each of these, which could make it a perfect copy of another. Here, a character is invisible if your pairs make its key empty.
 - A character that changes direction, whatever your pairs say: U+061C, U+200E, U+200F, U+202A to U+202E, or U+2066 to U+2069. U+202E "lapyap" shows as "paypal".
+- White space, as Unicode defines it, that isn't invisible and has only white space and invisible characters between it and an end of the name. Spaces inside a name are allowed.
 
 ### Restyling
 `restyle` lets a member change their capitals, or how their accents are typed. They're kept exactly as newly typed, in the same place in the list, and the old spelling is forgotten. The spelling that they already have succeeds, and changes nothing.

@@ -15,12 +15,18 @@ fn Table.first_hidden(self, name: Str) -> Hidden? {
   claim if result is some(hidden) { @is_first_hidden(name, hidden) }
 
   chars = name.char_list()
+  first_shown = chars.find_where(c => not @is_padding(c)) else chars.size
+  last_shown = chars.find_last_where(c => not @is_padding(c)) else -1
   var at: Size = 0
   for index, c in chars {
     invariant at == size_in_bytes(chars[..index])
     invariant every earlier in 0..index { not @is_hidden(chars, earlier) }
 
-    if changes_direction(c) { return Hidden { at, char: c } }
+    is_outer_space = c.is_space() and not (first_shown < index < last_shown)
+    if changes_direction(c) or (is_outer_space and not @is_invisible(c)) {
+      return Hidden { at, char: c }
+    }
+
     at += c.utf8_size()
   }
 
@@ -34,6 +40,8 @@ fn changes_direction(c: Char) -> Bool {
 
 // The character's key is empty.
 fn Table.is_invisible(self, c: Char) -> Bool { @key(unicode.nfd("{c}")).is_empty() }
+
+fn Table.is_padding(self, c: Char) -> Bool { c.is_space() or @is_invisible(c) }
 
 pub spec fn Table.is_hidden(self, chars: [Char], index: Int) -> Bool {
   chars.get(index) is some(c)

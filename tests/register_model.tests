@@ -46,9 +46,17 @@ const direction_changers =
 fn Model.hidden(self, name: Str) -> Hidden? {
   for (at, c) in unicode.char_indices(name) {
     if direction_changers.contains("{c}") { return Hidden { at, char: c } }
+    if @key("{c}") == "" { continue }
+    if c.is_space() and (@is_padding(name[..at]) or @is_padding(name[at..])) {
+      return Hidden { at, char: c }
+    }
   }
 
   none
+}
+
+fn Model.is_padding(self, text: Str) -> Bool {
+  text.char_list().all(c => c.is_space() or @key("{c}") == "")
 }
 
 fn Model.ask(self, name: Str) -> Answer {
@@ -122,7 +130,7 @@ const groups: List<List<Text>> = [
   ["a", "A", "\u{430}", "\u{410}", "\u{200b}"],
   ["m", "M", "rn", "RN", "ß", "ss"],
   ["\u{e9}", "E\u{323}\u{301}", "e\u{301}\u{200b}\u{323}", "\u{345}", "\u{200b}"],
-  ["i", "I", "\u{202e}"],
+  ["i", "I", "\u{202e}", " ", " i", "I\u{2000}"],
 ]
 
 fn any_name(edit rng: random.Rng) -> Text {
@@ -155,8 +163,9 @@ fn recased(edit rng: random.Rng, name: Str) -> Text {
 }
 
 fn any_rules(edit rng: random.Rng) -> (List<Pair>, Scripts) {
-  pairs =
-    (usual_pairs + [("L", "\u{c9}"), ("ı", ""), ("\u{202e}", "")]).filter(_ => rng.below(3) > 0)
+  pairs = (usual_pairs + [("L", "\u{c9}"), ("ı", ""), ("\u{202e}", ""), ("\u{2002}", "")]).filter(
+    _ => rng.below(3) > 0
+  )
   (pairs, if rng.below(2) == 0 { usual_scripts() } else { usual_scripts([["Latin", "Cyrillic"]]) })
 }
 
