@@ -39,6 +39,11 @@ test "nobody can restyle a space to the end of their name" {
   expect register.members() == ["i x"]
 }
 
+test "an unseen character that isn't paired doesn't make a new name" {
+  var register = register_of(["paypal"])
+  expect register.sign_up(each("paypal\u{34f}", "jos\u{e9}\tlee", "bo\u{200c}b")) != :welcome
+}
+
 test "a hidden character is put into words" {
   expect "{register_of([]).ask("\u{e9}\u{200f}a\u{202e}")}" == `hides "<U+200F>" at byte 2`
 }
