@@ -38,15 +38,20 @@ fn changes_direction(c: Char) -> Bool {
   c is '\u{61c}' | '\u{200e}' | '\u{200f}' | '\u{202a}'..='\u{202e}' | '\u{2066}'..='\u{2069}'
 }
 
+// These usually show as nothing, whether or not the pairs say so.
+fn is_unseen(c: Char) -> Bool {
+  unicode.category(c) is :control or unicode.is_default_ignorable(c)
+}
+
 // The character's key is empty.
 fn Table.is_invisible(self, c: Char) -> Bool { @key(unicode.nfd("{c}")).is_empty() }
 
 fn Table.is_padding(self, c: Char) -> Bool { c.is_space() or @is_invisible(c) }
 
 pub spec fn Table.is_hidden(self, chars: [Char], index: Int) -> Bool {
-  chars.get(index) is some(c)
-    and (changes_direction(c)
-      or (not @is_invisible(c) and c.is_space() and @is_at_end(chars, index)))
+  c = chars.get(index) else return false
+  changes_direction(c)
+    or (not @is_invisible(c) and (is_unseen(c) or (c.is_space() and @is_at_end(chars, index))))
 }
 
 // Only white space and invisible characters lie between this character and one end or the other.
