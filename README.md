@@ -75,6 +75,14 @@ Scripts are checked on the name as it was typed. So give ranges both to accented
 A name hides each of these, which could make it a perfect copy of another. Here, a character is invisible if your pairs make its key empty.
 - A character that changes direction, whatever your pairs say: U+061C, U+200E, U+200F, U+202A to U+202E, or U+2066 to U+2069. U+202E "lapyap" shows as "paypal".
 - White space, as Unicode defines it, that isn't invisible and has only white space and invisible characters between it and an end of the name. Spaces inside a name are allowed.
+- A control character (category Cc), or one that Unicode calls default ignorable, such as U+034F, unless it's invisible.
+
+Some languages need a joiner, such as U+200C. To permit one, pair it with `""`, and give it a range in a neutral script so that it doesn't make a name mixed. A name then collides with the same name without it.
+
+These are yours to handle:
+- Other characters that look blank, such as the empty braille pattern U+2800. Pair them with `""`, or refuse them yourself.
+- Doubled spaces. "anna  lee" is welcome beside "anna lee".
+- A name's length, which has no limit here.
 
 ### Restyling
 `restyle` lets a member change their capitals, or how their accents are typed. They're kept exactly as newly typed, in the same place in the list, and the old spelling is forgotten. The spelling that they already have succeeds, and changes nothing.

@@ -23,7 +23,7 @@ fn Table.first_hidden(self, name: Str) -> Hidden? {
     invariant every earlier in 0..index { not @is_hidden(chars, earlier) }
 
     is_outer_space = c.is_space() and not (first_shown < index < last_shown)
-    if changes_direction(c) or (is_outer_space and not @is_invisible(c)) {
+    if changes_direction(c) or ((is_unseen(c) or is_outer_space) and not @is_invisible(c)) {
       return Hidden { at, char: c }
     }
 

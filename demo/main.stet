@@ -1,4 +1,5 @@
-// A sign-up desk, which turns away names that are blank, look like a member's or mix scripts.
+// A sign-up desk, which turns away names that are blank, look like a member's, mix scripts or hide
+// a character.
 import lookalike { Collision, Pair, Register, ScriptRange, Scripts }
 
 type Desk { register: Register }

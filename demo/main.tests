@@ -44,6 +44,11 @@ test "a name is told that it has nothing visible exactly when that's so, whoever
   }
 }
 
+test "a name is told which character it hides" {
+  var desk = Desk.new()
+  expect desk.sign_up("paypal\u{34f}") == `hides "<U+034F>" at byte 6`
+}
+
 test "a Hiragana name with a voiced syllable is welcome" {
   var desk = Desk.new()
   expect desk.sign_up("やまだ") == "is welcome"

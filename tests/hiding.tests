@@ -1,5 +1,6 @@
-import lookalike { Answer, Hidden }
-import ./sample { register_of, usual_pairs }
+import lookalike { Answer, Hidden, Pair, Register, ScriptRange, Scripts }
+import unicode
+import ./sample { register_of, usual_pairs, usual_scripts }
 
 fn hides(char: Char, at: Size) -> Answer { :hides(Hidden { at, char }) }
 
@@ -41,7 +42,44 @@ test "nobody can restyle a space to the end of their name" {
 
 test "an unseen character that isn't paired doesn't make a new name" {
   var register = register_of(["paypal"])
-  expect register.sign_up(each("paypal\u{34f}", "jos\u{e9}\tlee", "bo\u{200c}b")) != :welcome
+  expect register.sign_up("paypal\u{34f}") == hides('\u{34f}', 6)
+  expect register.sign_up("jos\u{e9}\tlee") == hides('\t', 5)
+  expect register.sign_up("bo\u{200c}b") == hides('\u{200c}', 2)
+  expect register.sign_up("bo\u{200b}b") == :welcome
+  register.reserve("eve\u{200c}")
+  expect register.ask("eve\u{200c}") is :reserved(collision) and collision.name == "eve\u{200c}"
+}
+
+test "a space isn't at an end if an unseen character comes after it" {
+  expect register_of([]).ask("bob \u{34f}") == hides('\u{34f}', 4)
+}
+
+test "a move turns away the members who would hide a character" {
+  register =
+    register_of(["bob ", "an\u{200c}na", "eve"], usual_pairs + [(" ", ""), ("\u{200c}", "")])
+  expect register.ask("bob") is :looks_like([collision]) and collision.name == "bob "
+  (moved, report) = register.moved_to(usual_pairs, usual_scripts())
+  expect moved.members() == ["eve"]
+  expect report.map(member => (member.name, member.answer))
+    == [("bob ", hides(' ', 3)), ("an\u{200c}na", hides('\u{200c}', 2))]
+  expect moved.reserved() == ["bob ", "an\u{200c}na"]
+}
+
+// No name is mixed here, so scripts don't help.
+test "nothing that shows as blank makes a new name out of a member's, however it's paired" {
+  scripts = Scripts.new([ScriptRange { first: '\u{0}', last: '\u{10ffff}', script: "Common" }])
+  partner: Text? = each(none, "", "\u{200b}", " ", "x")
+  for code in 0..0x11_0000 {
+    c = Char.of(u32(code)) else continue
+    if not (c.is_space() or unicode.is_default_ignorable(c) or unicode.category(c) is :control) {
+      continue
+    }
+
+    pairs: List<Pair> = if partner is some(text) { [("{c}", text)] } else { [] }
+    var register = Register.new(pairs, scripts)
+    expect register.sign_up("paypal") == :welcome
+    for name in ["{c}paypal", "paypal{c}", "{c}"] { expect register.ask(name) != :welcome }
+  }
 }
 
 test "a hidden character is put into words" {

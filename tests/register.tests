@@ -151,16 +151,16 @@ test "the earliest reserved name is given, whichever form matches it" {
 }
 
 test "a move keeps the oldest members, and reserves the names of the others" {
-  names: List<Text> = ["paypai", "paypa1", "paypal", "\u{200b}", "anna"]
+  names: List<Text> = ["paypai", "paypa1", "paypal", "\u{2800}", "anna"]
   var register = register_of(names, pairs: [])
   register.reserve("anna")
-  (moved, report) = register.moved_to(usual_pairs, usual_scripts())
+  (moved, report) = register.moved_to(usual_pairs + [("\u{2800}", "")], usual_scripts())
   expect moved.members() == ["paypai", "paypal", "anna"]
-  expect report.map(member => member.name) == ["paypa1", "\u{200b}"]
+  expect report.map(member => member.name) == ["paypa1", "\u{2800}"]
   expect matches(report[0].answer) == [("paypai", "PAYPA1", "PAYPAI")]
   expect report[1].answer == :blank
-  expect "{report[1]}" == `"<U+200B>" has nothing visible`
-  expect moved.reserved() == ["anna", "paypa1", "\u{200b}"]
+  expect "{report[1]}" == `"<U+2800>" has nothing visible`
+  expect moved.reserved() == ["anna", "paypa1", "\u{2800}"]
   expect register.members() == names and register.reserved() == ["anna"]
   expect register.moved_to([("m", "rn"), ("n", "m")], usual_scripts()) fails :expands_forever(_)
 }

@@ -47,6 +47,10 @@ fn Model.hidden(self, name: Str) -> Hidden? {
   for (at, c) in unicode.char_indices(name) {
     if direction_changers.contains("{c}") { return Hidden { at, char: c } }
     if @key("{c}") == "" { continue }
+    if unicode.category(c).label == "Cc" or unicode.is_default_ignorable(c) {
+      return Hidden { at, char: c }
+    }
+
     if c.is_space() and (@is_padding(name[..at]) or @is_padding(name[at..])) {
       return Hidden { at, char: c }
     }
@@ -130,7 +134,7 @@ const groups: List<List<Text>> = [
   ["a", "A", "\u{430}", "\u{410}", "\u{200b}"],
   ["m", "M", "rn", "RN", "ß", "ss"],
   ["\u{e9}", "E\u{323}\u{301}", "e\u{301}\u{200b}\u{323}", "\u{345}", "\u{200b}"],
-  ["i", "I", "\u{202e}", " ", " i", "I\u{2000}"],
+  ["i", "I", "\u{202e}", " ", " i", "I\u{2000}", "\t"],
 ]
 
 fn any_name(edit rng: random.Rng) -> Text {
