@@ -95,6 +95,17 @@ test "an invisible character between two accents is explained" {
     == [("e", "e"), ("\u{301}\u{200b}\u{323}", "\u{323}\u{301}"), ("x", "x")]
 }
 
+test "an accent can't be swapped for a look-alike of another combining class" {
+  member = "Tu\u{1ea5}n"
+  var register = register_of([member], usual_pairs + [("\u{301}", "\u{64e}")])
+  answer = register.sign_up("Tu\u{e2}\u{64e}n")
+  expect matches(answer) == [(member, "Tua\u{64e}\u{302}n", "Tua\u{302}\u{301}n")]
+  expect pieces(answer)
+      .filter(piece => piece.left != piece.right)
+      .map(piece => (piece.left, piece.right))
+    == [("\u{64e}\u{302}", "\u{302}\u{301}")]
+}
+
 test "an answer is put into words" {
   var register = register_of(["abi", "abl", "\u{e9}"])
   register.reserve("root")
