@@ -1,3 +1,5 @@
+import random
+
 fn sample_table() -> Table {
   Table.new([("rn", "m"), ("I", "l"), ("l", "1"), ("0", "O"), ("\u{200b}", "")])
 }
@@ -115,4 +117,39 @@ fn is_smallest(table: Table, piece: Piece) -> Bool {
   }
 
   cuts == 2  // One is before the piece, and one after it.
+}
+
+// Their combining classes are 1, 30, 202, 220, 220, 230, 230 and 240.
+const accents = "\u{334}\u{64e}\u{327}\u{323}\u{326}\u{301}\u{302}\u{345}"
+
+// Two of these have accents inside, and U+2019 comes after all the accents, so one can be its
+// skeleton.
+const others = "ae\u{1ea5}\u{1e69}_\u{2019}"
+
+fn any_text(edit rng: random.Rng, size: Int) -> Text {
+  chars = (accents + others).char_list()
+  Text.from_chars(List.filled_by(size, _ => chars[rng.below(chars.size)]))
+}
+
+// The limit is an accent whose skeleton has something other than accents.
+fn is_past_limit(table: Table) -> Bool {
+  table.skeleton(accents).char_list().any(c => not accents.contains("{c}"))
+}
+
+test "within the limit, swapping a look-alike into a name never changes its key as typed" (
+  seed: u32,
+) {
+  var rng = random.new(seed), swaps = 0
+  while swaps < 200 {
+    pairs = List.filled_by(3, _ => (any_text(edit rng, 1), any_text(edit rng, rng.below(3))))
+    register = Register.new(pairs, Scripts.new([])) catch TableError(_) { continue }
+    if is_past_limit(register.table) { continue }
+    for (part, swapped) in pairs {
+      before = any_text(edit rng, rng.below(4))
+      after = any_text(edit rng, rng.below(4))
+      expect register.table.keys_of(before + part + after)[0]
+        == register.table.keys_of(before + swapped + after)[0]
+      swaps += 1
+    }
+  }
 }
