@@ -6,7 +6,7 @@
 ## Rules that must always hold
 1. The skeleton of a skeleton is itself.
 2. Two names clash exactly when their skeletons are equal.
-3. Nobody gets past the check by swapping a look-alike into a name, however long the chain of swaps.
+3. Nobody gets past the check by swapping a look-alike into a name, however long the chain of swaps. In a register, a swap never changes a name's key as typed, apart from one limit: an accent whose skeleton has something other than accents.
 4. Nobody's name clashes with another unless my pairs lead from one to the other.
 5. A table that would expand forever is refused, and one that could be settled within `max_expansion` isn't, unless that would hide a character that isn't invisible by the rule below.
 6. An explanation accounts for all of both names, in order, and the two sides of each piece look alike.
@@ -37,7 +37,7 @@
 - A register's refusal of pairs gives them in NFD, and not as they were passed.
 - A name's capitals are Unicode's full uppercase, in no particular language. That goes for its first capital too, so "ǆ" begins as "Ǆ" and not "ǅ". The first character counts even if it's invisible or isn't a letter.
 - Only the form as typed decides whether a name is blank. If another form's key is empty, it looks like any other form with an empty key.
-- Where accents have to be put in order, the pieces are still as small as they can be, so an accent that's already in its place is a piece of its own. Each piece's `skeleton` is then in NFD.
+- Where accents have to be put in order, the pieces are still as small as they can be, so an accent that's already in its place is a piece of its own. Each piece's `skeleton` then has each run of accents sorted by class, as in NFD, and then by code point.
 - A name that's released and reserved again is the latest. A member who's turned away by a move, and whose name was reserved already, keeps that place in the list.
 - Rule 11 holds for restyling too, so a new spelling that's blank, is mixed, hides a character or collides with another member is refused.
 - The reserved names that a member "already collides with" go by the spelling that they have now. So one who restyles away from a reserved name can't restyle back.

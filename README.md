@@ -50,7 +50,9 @@ demo/main.stet is a whole sign-up desk, which words some of the answers for itse
 Only listing and moving go through all the names.
 
 ### Forms
-A name has four forms, each in NFD: as typed, small (by Unicode's full case folding), the small form in capitals, and the small form with only its first character in capitals. Two texts look alike if they have the same key, which is `unicode.nfd(table.skeleton(unicode.nfd(text)))`, and whose limit is under Pairs below. Two names collide if any form of one looks like any form of the other.
+A name has four forms, each in NFD: as typed, small (by Unicode's full case folding), the small form in capitals, and the small form with only its first character in capitals. Two texts look alike if they have the same key, which is `table.skeleton(unicode.nfd(text))` with each run of accents sorted. An accent is a character whose combining class isn't 0. Two names collide if any form of one looks like any form of the other.
+- The order of the accents in a run is ignored, once look-alikes are replaced and invisible characters are gone. So "ǖ" and "ṻ" collide, though neither finds the other.
+- Swapping a look-alike into a name never changes its key as typed, with one limit: an accent whose skeleton has something other than accents. With U+0301 ~ "'", "a'" U+0323 is welcome beside "a" U+0301 U+0323, since NFD puts U+0323 before the accent but not before the apostrophe.
 - Other capitalizations aren't tried. "PayPaI" gets past "paypal", though not past "PayPal".
 - Collisions don't chain. "paypai" and "paypal" can both be members, though "paypa1" collides with each.
 
@@ -142,8 +144,8 @@ A register is built on these, which you can also use by themselves. A table does
 ## Pairs
 - A pair works both ways, and the order of the pairs makes no difference. Pair a character with `""` if it's invisible.
 - Only your pairs count in a table. To see through capitals, use a register.
-- To ignore how an accent was typed, pass the pairs through `unicode.nfd`, and compare names by `unicode.nfd(table.skeleton(unicode.nfd(name)))`, as a register does. Without the outer call, an invisible character between two accents can disguise a name. `clashes` and `explain` don't see that disguise.
-  - This is only sure where each accent is paired with nothing but `""` and accents of its own combining class, since NFD puts accents in order by class. U+0326 and U+0327 are of different classes. With those paired and U+200B invisible, "e" U+0327 U+0323 and "e" U+0323 U+200B U+0327 get different keys.
+- To ignore how an accent was typed, use a register. With only a table, pass the pairs through `unicode.nfd`, and compare names by `unicode.nfd(table.skeleton(unicode.nfd(name)))`. Without the outer call, an invisible character between two accents can disguise a name. `clashes` and `explain` don't see that disguise.
+  - Unlike a register's key, this is only sure where each accent is paired with nothing but `""` and accents of its own combining class, since NFD puts accents in order by class. U+0326 and U+0327 are of different classes. With those paired and U+200B invisible, "e" U+0327 U+0323 and "e" U+0323 U+200B U+0327 get different keys.
   - Under NFD, "í" ~ "i" is refused as expanding forever, since "í" is then "i" and an accent. To ignore that accent, pair it (U+0301) with `""`, which ignores it on every letter.
 - Turn away a name whose skeleton is empty, as a register does. It has nothing visible, but it isn't mixed, and the first such name clashes with nobody. This only finds the characters that your pairs make invisible.
 - A skeleton is for comparing and not for showing. If you store skeletons, make them again when the pairs change.
@@ -187,7 +189,7 @@ These go by a name's four forms and their keys, and by your pairs in NFD. That a
 
 **Skeletons**
 
-These are proved for a table, and not for a register. Swapping one accent for another can get past a register, as Pairs explains.
+These are proved for a table, and not for a register. That no swap gets past a register, within the limit under Forms, is only tested.
 - The skeleton of a skeleton is itself, and two names clash exactly when their skeletons are equal.
 - Two names clash exactly when some chain of swaps, each of one side of a pair for the other, leads from one to the other. swaps.stet defines that from your pairs alone.
 - A skeleton is the longest spelling of the name that has no invisible characters. Among those as long, it has the lowest code point at each place.
@@ -218,7 +220,8 @@ The proofs above rest on these checks, of which the first two are in `Table.new`
 - That an explanation's pieces are as small as possible.
 - That a mixture's fault is reported before a range's.
 - How a tie between expected scripts is broken, the order in which scripts are listed, and the wording of messages.
-- The way to normalize names that's shown above, and its limit.
+- The way to normalize names for a table that's shown above, and its limit.
+- That a swap never changes a register's key within the limit under Forms, which is tried on drawn pairs and names.
 - A register's forms and keys, every "oldest" and "earliest", which two forms explain a collision and how they're cut, who is kept by a move and the answers in its report, and the way to restore a register. These are compared with a slow model, apart from the cuts between reordered accents, which are tried on all short names.
 - That restyling misses no reserved name that stands in the way, and gives the earliest. This is compared with a slow model too.
 - Which pairs a register refuses.

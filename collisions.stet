@@ -36,9 +36,32 @@ fn name_forms(name: Str) -> [Text; 4] {
   ]
 }
 
-// Texts in NFD look alike if they have the same key. Their skeletons are normalized again for the
-// sake of any accents that an invisible character kept apart.
-fn Table.key(self, form: Str) -> Text { unicode.nfd(@skeleton(form)) }
+// Texts in NFD look alike if they have the same key. It ignores the order of the accents in a run,
+// since NFD orders them by class, and an accent's look-alike may be of another class.
+fn Table.key(self, form: Str) -> Text { with_accents_sorted(@reduce(form.char_list())) }
+
+// Sorts each run of accents by class, as NFD does, and then by code point. The characters have to
+// be decomposed already.
+fn with_accents_sorted(take chars: List<Char>) -> Text {
+  var start: Size = 0
+  while start < chars.size {
+    end = start + (chars[start..].find_where(c => not is_accent(c)) else chars.size - start)
+    chars[start..end].sort()
+    start = end + 1
+  }
+
+  unicode.nfd(Text.from_chars(chars))
+}
+
+// Whether a character that NFD doesn't decompose has a combining class other than 0.
+//
+// `unicode` doesn't give the class. But U+0345 has a higher one than U+0334, so NFD reorders them
+// unless a character of class 0 stands between. Only a mark can have another class.
+fn is_accent(c: Char) -> Bool {
+  if unicode.category(c) is not :nonspacing_mark | :spacing_mark { return false }
+  probe = "\u{345}{c}\u{334}"
+  unicode.nfd(probe) != probe
+}
 
 // The key of each form, in the same order. Two names collide if they share any.
 fn Table.keys_of(self, name: Str) -> List<Text> {
@@ -82,7 +105,7 @@ fn Table.explain_reordered(self, left: Str, right: Str) -> List<Piece> {
 
     (left_size, right_size) = @first_reordered_sizes(lefts[left_at..], rights[right_at..])
     piece = @piece_of(lefts[left_at..][..left_size], rights[right_at..][..right_size])
-    pieces.push(Piece { ..piece, skeleton: unicode.nfd(piece.skeleton) })
+    pieces.push(Piece { ..piece, skeleton: with_accents_sorted(piece.skeleton.char_list()) })
     left_at += left_size
     right_at += right_size
   }

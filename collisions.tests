@@ -153,3 +153,25 @@ test "within the limit, swapping a look-alike into a name never changes its key 
     }
   }
 }
+
+// NFD moves an accent past the one of the lowest class or the one of the highest.
+test "the accents are the characters that NFD can move" {
+  var count = 0
+  for code in 0..0x11_0000 {
+    c = Char.of(u32(code)) else continue
+    if unicode.nfd("{c}") != "{c}" { continue }
+    is_moved = ["{c}\u{334}", "\u{345}{c}"].any(text => unicode.nfd(text) != text)
+    expect is_accent(c) == is_moved
+    if is_moved { count += 1 }
+  }
+
+  expect count > 900
+}
+
+// U+034F and U+093E are marks, but their combining class is 0.
+test "a key keeps the order of all but the accents in a run" {
+  table = sample_table()
+  expect table.key("\u{302}\u{301}b\u{302}\u{200b}\u{323}\u{301}a")
+    == "\u{301}\u{302}b\u{323}\u{301}\u{302}a"
+  for text in ["a\u{302}\u{34f}\u{301}", "\u{915}\u{93e}\u{902}"] { expect table.key(text) == text }
+}

@@ -1,4 +1,5 @@
-// Follows README.md's way to ignore how accents were typed, inside its limit and outside it.
+// Follows README.md's way to ignore how accents were typed with only a table, inside its limit and
+// outside it.
 import lookalike { Pair, Table }
 import unicode
 

@@ -21,7 +21,16 @@ fn forms(name: Str) -> List<Text> {
   texts.map(text => unicode.nfd(text))
 }
 
-fn Model.key(self, text: Str) -> Text { unicode.nfd(@table.skeleton(unicode.nfd(text))) }
+// These are all the accents that the names below can have.
+fn is_accent(c: Char) -> Bool {
+  c is '\u{301}' | '\u{302}' | '\u{323}' | '\u{345}' | '\u{64e}'
+}
+
+fn Model.key(self, text: Str) -> Text {
+  skeleton = @table.skeleton(unicode.nfd(text)).char_list()
+  runs = skeleton.chunks_by(c => is_accent(c))
+  Text.from_chars(runs.flat_map(run => if is_accent(run[0]) { run.sorted() } else { copy run }))
+}
 
 // Its pieces are empty where the table has none.
 fn Model.collision(self, newcomer: Str, name: Str) -> Collision? {
@@ -134,6 +143,7 @@ const groups: List<List<Text>> = [
   ["a", "A", "\u{430}", "\u{410}", "\u{200b}"],
   ["m", "M", "rn", "RN", "ß", "ss"],
   ["\u{e9}", "E\u{323}\u{301}", "e\u{301}\u{200b}\u{323}", "\u{345}", "\u{200b}"],
+  ["\u{1ebf}", "\u{ea}\u{64e}", "\u{e9}\u{302}", "\u{301}", "\u{302}"],
   ["i", "I", "\u{202e}", " ", " i", "I\u{2000}", "\t"],
 ]
 
@@ -167,9 +177,10 @@ fn recased(edit rng: random.Rng, name: Str) -> Text {
 }
 
 fn any_rules(edit rng: random.Rng) -> (List<Pair>, Scripts) {
-  pairs = (usual_pairs + [("L", "\u{c9}"), ("ı", ""), ("\u{202e}", ""), ("\u{2002}", "")]).filter(
-    _ => rng.below(3) > 0
-  )
+  pairs = (
+    usual_pairs
+      + [("L", "\u{c9}"), ("ı", ""), ("\u{202e}", ""), ("\u{2002}", ""), ("\u{301}", "\u{64e}")]
+  ).filter(_ => rng.below(3) > 0)
   (pairs, if rng.below(2) == 0 { usual_scripts() } else { usual_scripts([["Latin", "Cyrillic"]]) })
 }
 
