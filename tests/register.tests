@@ -1,4 +1,4 @@
-import lookalike { Answer, Mixing, Pair, Piece, Register, Stray, Table }
+import lookalike { Answer, Mixing, Pair, Piece, Register, Stray, Table, TableError }
 import ./sample { register_of, usual_pairs, usual_scripts }
 
 // Each member that the answer has a look-alike of, and then the two forms that matched.
@@ -84,6 +84,14 @@ test "pairs are refused as a table would refuse them in NFD" {
   )
   expect Register.new([("q", "\u{e9}")], scripts, max_expansion: 1) fails :too_long('q', 1)
   expect Register.new([("q", "x".repeat(1_001))], scripts) fails :too_long('q', 1_000)
+}
+
+test "a conflict gives the pair as it was passed" {
+  pairs: List<Pair> = [("rn", "m"), ("\u{150}", "\u{d6}")]
+  conflict = TableError.conflict(("\u{150}", "\u{d6}"), ("O\u{30b}", "O\u{308}"))
+  expect Table.new(pairs) succeeds
+  expect Register.new(pairs, usual_scripts()) fails error and error == conflict
+  expect register_of([]).moved_to(pairs, usual_scripts()) fails error and error == conflict
 }
 
 test "an invisible character between two accents is explained" {
