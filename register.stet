@@ -61,6 +61,8 @@ pub fn Register.new(
     every name: Text { not result.is_member(name) and not result.is_reserved(name) }
   }
 
+  claim if fails :conflict(pair, texts) { is_conflict_in_nfd(pairs, pair, texts) }
+
   table = Table.new(in_nfd(pairs), max_expansion)
   Register { table, scripts, member_roll: Roll.new(), reserved_roll: Roll.new() }
 }
@@ -228,6 +230,7 @@ pub fn Register.moved_to(
   max_expansion: Size = default_max_expansion,
 ) -> (Register, List<TurnedAway>) fails TableError {
   claim if succeeds { result.0.has_rules(pairs, old scripts, max_expansion) }
+  claim if fails :conflict(pair, texts) { is_conflict_in_nfd(pairs, pair, texts) }
 
   // Each member is kept or reported, and nobody else is.
   claim if succeeds {
@@ -269,6 +272,15 @@ pub spec fn Register.has_rules(self, pairs: [Pair], scripts: Scripts, max_expans
   @table.is_right_for(in_nfd(pairs))
     and @table.is_within(max_expansion)
     and identical(@scripts, scripts)
+}
+
+// The pair is one of these, the two texts differ, and in NFD the pairs lead from each side to its
+// text.
+pub spec fn is_conflict_in_nfd(pairs: [Pair], pair: Pair, texts: Pair) -> Bool {
+  pairs.has(pair)
+    and texts.0 != texts.1
+    and leads_to(in_nfd(pairs), unicode.nfd(pair.0).char_list(), texts.0.char_list())
+    and leads_to(in_nfd(pairs), unicode.nfd(pair.1).char_list(), texts.1.char_list())
 }
 
 pub spec fn Register.is_member(self, name: Str) -> Bool { @member_roll.has(name) }
