@@ -11,7 +11,7 @@
 5. A table that would expand forever is refused, and one that could be settled within `max_expansion` isn't, unless that would hide a character that isn't invisible by the rule below.
 6. An explanation accounts for all of both names, in order, and the two sides of each piece look alike.
 7. A name in one script, or in a permitted mixture, is never flagged as mixed, and every other name is.
-8. The two texts in a conflict differ, and my pairs lead from each side to its text.
+8. The two texts in a conflict differ, and my pairs lead from each side to its text. A register gives the pair as I passed it, and there it's my pairs in NFD that lead from each side in NFD.
 9. The same pairs give the same skeletons in every version, since people have stored them.
 10. A neutral list is refused exactly when it has a script that isn't "Common", "Inherited" or "Unknown" and that none of my ranges has, unless something else is refused first.
 11. No two members of a register ever collide, and none is blank, is mixed or hides a character, whatever is done to the register.
@@ -34,7 +34,7 @@
 - A mixed name is expected to be in the script or mixture that covers most of its characters. A tie goes to a single script, and then to the first in the name or in the list of mixtures.
 - Of several faults in the scripts, a mixture's is reported first, then a range's, and then the neutral list's.
 - Ranges of one script may overlap. A mixture may name "Unknown". Scripts' names are compared exactly.
-- A register's refusal of pairs gives them in NFD, and not as they were passed.
+- If several pairs are the same in NFD, a register's conflict gives the first. Its other refusals of pairs give their characters in NFD.
 - A name's capitals are Unicode's full uppercase, in no particular language. That goes for its first capital too, so "ǆ" begins as "Ǆ" and not "ǅ". The first character counts even if it's invisible or isn't a letter.
 - Only the form as typed decides whether a name is blank. If another form's key is empty, it looks like any other form with an empty key.
 - Where accents have to be put in order, the pieces are still as small as they can be, so an accent that's already in its place is a piece of its own. Each piece's `skeleton` then has each run of accents sorted by class, as in NFD, and then by code point.

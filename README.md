@@ -36,7 +36,7 @@ demo/main.stet is a whole sign-up desk, which words some of the answers for itse
 ## The register
 | Call | What it does |
 |-|-|
-| `Register.new(pairs, scripts, max_expansion)` | Makes an empty register. It puts the pairs in NFD, and then refuses them as a table would. |
+| `Register.new(pairs, scripts, max_expansion)` | Makes an empty register. It puts the pairs in NFD, and then refuses them as a table would. A conflict gives the pair as you passed it, and its texts in NFD. |
 | `register.sign_up(name)` | Returns an `Answer`. A name that's welcome becomes the newest member, exactly as it was typed. |
 | `register.ask(name)` | Returns the same answer, without anyone joining. |
 | `register.members()` | Lists the members, oldest first. |
@@ -48,6 +48,12 @@ demo/main.stet is a whole sign-up desk, which words some of the answers for itse
 | `register.moved_to(pairs, scripts, max_expansion)` | Returns a register with new rules and a report, and leaves this one as it was. |
 
 Only listing and moving go through all the names.
+
+To use Unicode's list of look-alikes (confusables.txt), leave out the pairs whose first side changes in NFD, since some of those conflict, as "Ő" ~ "Ö" does. Unicode never uses them either, as it puts a name in NFD first.
+
+```stet
+pairs = confusables.filter(pair => unicode.nfd(pair.0) == pair.0)
+```
 
 ### Forms
 A name has four forms, each in NFD: as typed, small (by Unicode's full case folding), the small form in capitals, and the small form with only its first character in capitals. Two texts look alike if they have the same key, which is `table.skeleton(unicode.nfd(text))` with each run of accents sorted. An accent is a character whose combining class isn't 0. Two names collide if any form of one looks like any form of the other.

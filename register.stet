@@ -50,7 +50,8 @@ pub type Register { table: Table, scripts: Scripts, member_roll: Roll, reserved_
     }
   }
 
-// Makes an empty register. It refuses the pairs as `Table.new` would refuse them in NFD.
+// Makes an empty register. It refuses the pairs as `Table.new` would refuse them in NFD, except
+// that a conflict gives its pair as it was passed.
 pub fn Register.new(
   pairs: [Pair],
   take scripts: Scripts,
@@ -63,7 +64,12 @@ pub fn Register.new(
 
   claim if fails :conflict(pair, texts) { is_conflict_in_nfd(pairs, pair, texts) }
 
-  table = Table.new(in_nfd(pairs), max_expansion)
+  normalized = in_nfd(pairs)
+  table = Table.new(normalized, max_expansion) catch :conflict(pair, texts) {
+    at = normalized.find(pair) else panic("a conflict is about one of the table's pairs")
+    fail TableError.conflict(pairs[at], texts)
+  }
+
   Register { table, scripts, member_roll: Roll.new(), reserved_roll: Roll.new() }
 }
 

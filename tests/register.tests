@@ -1,4 +1,5 @@
 import lookalike { Answer, Mixing, Pair, Piece, Register, Stray, Table, TableError }
+import unicode
 import ./sample { register_of, usual_pairs, usual_scripts }
 
 // Each member that the answer has a look-alike of, and then the two forms that matched.
@@ -79,7 +80,7 @@ test "pairs are refused as a table would refuse them in NFD" {
   scripts = usual_scripts()
   expect Register.new([("\u{ed}", "i")], scripts) fails :expands_forever(['i'])
   expect Register.new([("\u{e9}", "oo")], scripts) fails :conflict(
-    ("e\u{301}", "oo"),
+    ("\u{e9}", "oo"),
     ("e\u{301}", "oo"),
   )
   expect Register.new([("q", "\u{e9}")], scripts, max_expansion: 1) fails :too_long('q', 1)
@@ -92,6 +93,19 @@ test "a conflict gives the pair as it was passed" {
   expect Table.new(pairs) succeeds
   expect Register.new(pairs, usual_scripts()) fails error and error == conflict
   expect register_of([]).moved_to(pairs, usual_scripts()) fails error and error == conflict
+  expect "{conflict}".starts_with(
+    `"<U+0150>" and "<U+00D6>" reduce to "O<U+030B>" and "O<U+0308>", which`
+  )
+
+  // README.md says to leave these out of Unicode's list.
+  expect Register.new(pairs.filter(pair => unicode.nfd(pair.0) == pair.0), usual_scripts()) succeeds
+}
+
+test "of several pairs that are the same in NFD, a conflict gives the first" {
+  pairs: List<Pair> = [("\u{150}", "O\u{308}"), ("O\u{30b}", "\u{d6}")]
+  for order in [pairs, pairs.reversed()] {
+    expect Register.new(order, usual_scripts()) fails :conflict(pair, _) and pair == order[0]
+  }
 }
 
 test "an invisible character between two accents is explained" {
