@@ -120,18 +120,25 @@ New capitals can make a new collision. "paypai" can be a member beside "PayPal",
 `moved_to` tries the members, oldest first, against those that it has kept so far, and ignores all reserved names. Its report has a `TurnedAway`, with the `name` and its `answer`, for each one that isn't kept. The reserved names carry over, and the names in the report are reserved after them, so that no stranger takes one.
 
 ### Saving and restoring
-Save `members()` and `reserved()`, each in its order. To restore them, make a register with the same rules, sign up the members, and only then reserve the names, since a reserved name may collide with a member.
+Save `members()` and `reserved()`, each in its order. To restore them, make a register, sign up the members, and only then reserve the names, since a reserved name may collide with a member.
+
+A register that an earlier version saved may have members who are now refused, such as one whose name ends in a space. Report those and reserve their names, as a move does.
 
 ```stet
-var register = Register.new(pairs, scripts)
+var register = Register.new(pairs, scripts), report = List<TurnedAway>()
 for name in members {
-  if register.sign_up(name) is not :welcome { panic("these aren't the rules that it was saved under") }
+  answer = register.sign_up(name)
+  if answer is not :welcome { report.push(TurnedAway { name, answer }) }
 }
 
 for name in reserved { register.reserve(name) }
+for member in report {
+  register.reserve(member.name)
+  Console.print("{member}")
+}
 ```
 
-If your rules have changed since, restore it under the old ones, and then call `moved_to`.
+If your rules have changed since, restore it under the new ones, which comes to the same as a move. So to keep the members who have a joiner, permit it before you restore.
 
 ## Tables and scripts
 A register is built on these, which you can also use by themselves. A table doesn't change case or normalize.

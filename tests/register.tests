@@ -1,6 +1,6 @@
 import lookalike { Answer, Mixing, Pair, Piece, Register, Stray, Table, TableError }
 import unicode
-import ./sample { register_of, usual_pairs, usual_scripts }
+import ./sample { register_of, restored, usual_pairs, usual_scripts }
 
 // Each member that the answer has a look-alike of, and then the two forms that matched.
 fn matches(answer: Answer) -> List<(Text, Text, Text)> {
@@ -233,4 +233,15 @@ test "a move has its own scripts and limit" {
   expect report.size == 2 and report.all(member => member.answer is :mixed(_))
   expect moved.members().is_empty()
   expect moved.reserved() == ["c\u{436}", "root", "b\u{436}"]
+}
+
+test "restoring reports the saved members who are now refused, and reserves their names" {
+  saved: List<Text> = ["paypal ", "paypal", "\u{1d6}", "an\u{200c}na", "\u{1e7b}", "eve"]
+  (register, report) = restored(saved, ["admin", "EVE"], usual_pairs, usual_scripts())
+  expect register.members() == ["paypal", "\u{1d6}", "eve"]
+  expect report.size == 3
+  expect "{report[0]}" == `"paypal " hides " " at byte 6`
+  expect "{report[1]}" == `"an<U+200C>na" hides "<U+200C>" at byte 2`
+  expect report[2].name == "\u{1e7b}" and matches(report[2].answer)[0].0 == "\u{1d6}"
+  expect register.reserved() == ["admin", "EVE", "paypal ", "an\u{200c}na", "\u{1e7b}"]
 }

@@ -2,7 +2,7 @@
 import lookalike { Answer, Collision, Hidden, Pair, Register, Restyling, Scripts, Table }
 import random
 import unicode
-import ./sample { usual_pairs, usual_scripts }
+import ./sample { restored, usual_pairs, usual_scripts }
 
 type Model { table: Table, scripts: Scripts, members: List<Text> = [], reserved: List<Text> = [] }
 
@@ -194,16 +194,12 @@ fn move(edit register: Register, edit model: Model, pairs: [Pair], scripts: Scri
   turned_away = model.members.filter(name => not next.members.has(name))
   expect report.map(member => member.name) == turned_away
   for name in model.reserved + turned_away { next.reserved.push_unique(name) }
+
+  // Restoring under the new rules comes to the same thing.
+  (fresh, refused) = restored(model.members, model.reserved, pairs, scripts)
+  expect (fresh.members(), fresh.reserved(), refused) == (next.members, next.reserved, report)
   register = moved
   model = next
-}
-
-// This is how README.md says to do it.
-fn restored(register: Register, pairs: [Pair], scripts: Scripts) -> Register {
-  var fresh = Register.new(pairs, scripts)
-  for name in register.members() { expect fresh.sign_up(name) == :welcome }
-  for name in register.reserved() { fresh.reserve(name) }
-  fresh
 }
 
 test "a register agrees with the model, and its members never collide" (seed: u32) {
@@ -216,7 +212,11 @@ test "a register agrees with the model, and its members never collide" (seed: u3
         rules = any_rules(edit rng)
         move(edit register, edit model, rules.0, rules.1)
       }
-      1 => register = restored(register, rules.0, rules.1)
+      1 => {
+        (fresh, report) = restored(register.members(), register.reserved(), rules.0, rules.1)
+        expect report.is_empty()
+        register = fresh
+      }
       2..=4 => {
         name = likely_name(edit rng, model.members)
         member = model.find(name)

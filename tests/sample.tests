@@ -1,5 +1,5 @@
 // What the tests of registers share.
-import lookalike { Pair, Register, ScriptRange, Scripts }
+import lookalike { Pair, Register, ScriptRange, Scripts, TurnedAway }
 
 pub const usual_pairs: List<Pair> = [
   ("rn", "m"),
@@ -32,4 +32,22 @@ pub fn register_of(names: [Text], pairs: [Pair] = usual_pairs) -> Register {
   var register = Register.new(pairs, usual_scripts())
   for name in names { expect register.sign_up(name) == :welcome }
   register
+}
+
+// This is how README.md says to restore a register.
+pub fn restored(
+  members: [Text],
+  reserved: [Text],
+  pairs: [Pair],
+  scripts: Scripts,
+) -> (Register, List<TurnedAway>) {
+  var register = Register.new(pairs, scripts), report = List<TurnedAway>()
+  for name in members {
+    answer = register.sign_up(name)
+    if answer is not :welcome { report.push(TurnedAway { name, answer }) }
+  }
+
+  for name in reserved { register.reserve(name) }
+  for member in report { register.reserve(member.name) }
+  (register, report)
 }
