@@ -44,9 +44,9 @@ fn Table.key(self, form: Str) -> Text { with_accents_sorted(@reduce(form.char_li
 // be decomposed already.
 fn with_accents_sorted(take chars: List<Char>) -> Text {
   var start: Size = 0
-  while start < chars.size {
-    end = start + (chars[start..].find_where(c => not is_accent(c)) else chars.size - start)
-    chars[start..end].sort()
+  for end in 0..=chars.size {
+    if end < chars.size and is_accent(chars[end]) { continue }
+    if end > start + 1 { chars[start..end].sort() }
     start = end + 1
   }
 
@@ -54,13 +54,26 @@ fn with_accents_sorted(take chars: List<Char>) -> Text {
 }
 
 // Whether a character that NFD doesn't decompose has a combining class other than 0.
-//
-// `unicode` doesn't give the class. But U+0345 has a higher one than U+0334, so NFD reorders them
-// unless a character of class 0 stands between. Only a mark can have another class.
-fn is_accent(c: Char) -> Bool {
-  if unicode.category(c) is not :nonspacing_mark | :spacing_mark { return false }
-  probe = "\u{345}{c}\u{334}"
-  unicode.nfd(probe) != probe
+fn is_accent(c: Char) -> Bool { accent_flags.get(Int(c)) == true }
+
+// Whether each code point is an accent, as far as the last one that is.
+const accent_flags: List<Bool> = find_accents()
+
+// `unicode` doesn't give a character's class. But U+0345 has a higher one than U+0334, so NFD
+// reorders them unless a character of class 0 stands between. Only a mark can have another class.
+fn find_accents() -> List<Bool> {
+  var flags = List<Bool>()
+  for code in 0..0x11_0000 {
+    c = Char.of(u32(code)) else continue
+    if unicode.category(c) is not :nonspacing_mark | :spacing_mark { continue }
+    probe = "\u{345}{c}\u{334}"
+    if unicode.nfd(probe) != probe {
+      flags.grow_to(code, false)
+      flags.push(true)
+    }
+  }
+
+  flags
 }
 
 // The key of each form, in the same order. Two names collide if they share any.
