@@ -1,5 +1,5 @@
 // Runs registers of 200,000 names, and registers of very long names.
-import lookalike { Answer, Pair, Register, ScriptRange, Scripts }
+import lookalike { Answer, Hidden, Pair, Register, ScriptRange, Scripts }
 
 const count = 200_000
 
@@ -19,6 +19,7 @@ fn main() {
   promptly("restyling many members", 10s, () => check_restyling())
   promptly("restyling past many reserved names", 30s, () => check_restyling_past_reserved())
   promptly("long names", 30s, () => check_long_names())
+  promptly("long disguises", 30s, () => check_long_disguises())
 }
 
 // Each takes a second or two. Work that grew with the register would take minutes.
@@ -40,7 +41,7 @@ fn confirm(is_true: Bool, what: Str) {
 
 fn scripts() -> Scripts {
   Scripts.new([
-    ScriptRange { first: '0', last: '9', script: "Common" },
+    ScriptRange { first: ' ', last: '9', script: "Common" },
     ScriptRange { first: '\u{200b}', last: '\u{200b}', script: "Common" },
     ScriptRange { first: 'A', last: 'Z', script: "Latin" },
     ScriptRange { first: 'a', last: 'z', script: "Latin" },
@@ -162,4 +163,22 @@ fn check_long_names() {
   many = "e\u{301}\u{200b}\u{323}".repeat(size)
   confirm(piece_count(register.ask(many)) == 2 * size, "each short run is a piece")
   confirm(register.restyle(run.upper_ascii()) == :restyled(run), "a long name can be restyled")
+}
+
+fn check_long_disguises() {
+  size = 300_000
+  padding = "\u{200b} ".repeat(size)
+  run = "e" + "\u{301}".repeat(size) + "\u{302}".repeat(size)
+  register = register_of([run, "a{padding}b"])
+  confirm(
+    register.ask("a{padding}") == :hides(Hidden { at: 4, char: ' ' }),
+    "the first of many spaces is given",
+  )
+  confirm(
+    register.ask("c{padding}d\u{34f}") == :hides(Hidden { at: padding.size + 2, char: '\u{34f}' }),
+    "the spaces inside a name are passed over",
+  )
+
+  swapped = "e" + "\u{302}".repeat(size) + "\u{301}".repeat(size)
+  confirm(piece_count(register.ask(swapped)) == 2, "a long run of one class is one piece")
 }
