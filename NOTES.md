@@ -1,7 +1,7 @@
 # Notes
 
 ## Open questions
-- Should a restyle be refused for a reserved name that only the new spelling collides with? The owner only said that one which the member already collides with doesn't stand in the way. For now it's refused, since otherwise anyone could get past the reserved "PayPal" by joining as "paypai" and restyling to "PayPaI".
+- Should a reserved name that hides a character also protect the name that it shows as? When a move or a restore turns away "bob ", that's reserved, but it doesn't collide with "bob", so a stranger can still take "bob". For now that's welcome, as rule 12 says, and a caller who minds can reserve "bob" too.
 
 ## Rules that must always hold
 1. The skeleton of a skeleton is itself.
@@ -20,7 +20,7 @@
 14. Signing up, finding, removing, restyling, reserving and releasing don't slow down as a register grows.
 15. Restyling changes nobody's place, no other member's spelling, and no reserved name.
 16. When a restyle isn't done, the register is exactly as it was.
-17. A reserved name that a member already collides with doesn't stand in the way of their restyling, and restyling never makes them collide with another.
+17. A reserved name that a member already collides with doesn't stand in the way of their restyling, and restyling never makes them collide with another. One that only the new spelling collides with refuses it. "Already collides" goes by the member's present spelling.
 
 ## Other rules
 - A character's skeleton is its longest spelling, written with the lowest code point of each group of look-alikes.
@@ -40,6 +40,6 @@
 - Where accents have to be put in order, the pieces are still as small as they can be, so an accent that's already in its place is a piece of its own. Each piece's `skeleton` then has each run of accents sorted by class, as in NFD, and then by code point.
 - A name that's released and reserved again is the latest. A member who's turned away by a move, and whose name was reserved already, keeps that place in the list.
 - Rule 11 holds for restyling too, so a new spelling that's blank, is mixed, hides a character or collides with another member is refused.
-- The reserved names that a member "already collides with" go by the spelling that they have now. So one who restyles away from a reserved name can't restyle back.
+- A member who restyles away from a reserved name can't restyle back, by rule 17.
 - The demo answers "has nothing visible" to a blank name.
 - Messages write anything but printable ASCII as a code point, such as `<U+0430>`.

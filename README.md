@@ -1,5 +1,5 @@
 # lookalike
-A Stet package that keeps a register of names, and turns away a new one that merely looks like an existing one, as "rn" looks like "m", or that mixes writing systems. You supply the look-alike pairs, the script of each range of characters, and the mixtures that are normal.
+A Stet package that keeps a register of names, and turns away a new one that merely looks like an existing one, as "rn" looks like "m", that mixes writing systems, or that hides a character. You supply the look-alike pairs, the script of each range of characters, and the mixtures that are normal.
 
 Add it to your program with `stet add PATH/TO/THIS/FOLDER names/lookalike`.
 
@@ -188,16 +188,16 @@ The proofs are about calls that return or are refused. They take the claims of S
 
 **The register**
 
-These go by a name's four forms and their keys, and by your pairs in NFD. That a register makes those correctly is only tested. So is every "oldest" and "earliest".
-- No two members ever collide, and none is blank or mixed, whatever is done to the register.
-- A name is welcome exactly when it isn't blank or mixed and collides with no member or reserved name.
-- Any other answer is the first that applies. `:taken` gives a member with the same small form, `:looks_like` gives all the members that the name collides with and no others, and `:reserved` gives a reserved name that it collides with. The pieces of each collision join up to its two forms.
+These go by a name's four forms and their keys, and by your pairs in NFD. That a register makes those correctly is only tested. So is every "oldest" and "earliest", and which characters change direction, are control characters, are default ignorable or are invisible.
+- No two members ever collide, and none is blank, is mixed or hides a character, whatever is done to the register.
+- A name is welcome exactly when it isn't blank or mixed, hides no character, and collides with no member or reserved name.
+- Any other answer is the first that applies. `:taken` gives a member with the same small form, `:looks_like` gives all the members that the name collides with and no others, `:reserved` gives a reserved name that it collides with, and `:hides` gives the first character at fault and its place in bytes. The pieces of each collision join up to its two forms.
 - `find` and `remove` give the member with the same small form, and none if there's none.
 - Signing up, removing, reserving and releasing add or take away just the one name, and change no rule. `members()` and `reserved()` list exactly the members and the reserved names.
 - Restyling changes nobody's place in `members()`, no other member's spelling, no reserved name and no rule. If it isn't done, or the member has that spelling already, the register is exactly as it was.
 - A restyle says `:no_such_member` exactly when `find` gives nobody. It's only refused for a reason that's true of the new spelling. Otherwise it's done, and gives back the old one.
 - A restyle is never refused for a reserved name that the member already collides with. Part of that is checked on every call, as below. That the other reserved names always stand in the way is only tested.
-- A new or moved register uses the scripts and pairs that you gave it.
+- A new or moved register uses the scripts and pairs that you gave it. If it's refused for a conflict, the pair is one that you passed, the two texts differ, and your pairs lead from each side, in NFD, to its text.
 - A move loses nobody: each old member is kept or is in the report, and nobody else is. Which of the two is only tested. The reserved names are then the old ones and those in the report.
 
 **Skeletons**
@@ -237,6 +237,7 @@ The proofs above rest on these checks, of which the first two are in `Table.new`
 - That a swap never changes a register's key within the limit under Forms, which is tried on drawn pairs and names.
 - A register's forms and keys, every "oldest" and "earliest", which two forms explain a collision and how they're cut, who is kept by a move and the answers in its report, and the way to restore a register. These are compared with a slow model, apart from the cuts between reordered accents, which are tried on all short names.
 - That restyling misses no reserved name that stands in the way, and gives the earliest. This is compared with a slow model too.
+- Which characters change direction, are control characters or are default ignorable. Every character is tried against Unicode's lists, and every one that NFD leaves whole is tried as an accent. Which are invisible is compared with the slow model.
 - Which pairs a register refuses.
 - The demo.
 - Speed, on large inputs: Unicode's decompositions, a range for every character, chains of 200,000 pairs, a pair of 50,000 characters and names of a million characters each take about a second or less. Signing up 200,000 names and removing them takes about a second, and reserving and releasing as many that all collide takes about as long. So does restyling 200,000 members. With 200,000 reserved names that collide with the member, a restyle takes 10 to 40 microseconds.

@@ -44,3 +44,6 @@ README.md or NOTES.md allows each of these, but a user could be hurt. The number
 12. **One padded name can make a move run out of memory.** With no pairs, sign up "x" followed by 20,000 of U+200B, and then 2,000 names that are "x" and 11 of U+200B or U+200C. That's about 130 KB of names. A move that pairs both characters with "", as one would to mend gap 4, took 10 seconds and 5.9 GB, since each of the 2,000 answers has a piece for every character of the long name. Should README.md tell callers to limit a name's length?
 13. **A dotless i with a dot passes for "i".** "adm" U+0131 U+0307 "n" is welcome beside "admin" under Unicode's pairs. Pairing "i" with U+0131 U+0307 catches it, but is refused as expanding forever once U+0131 ~ "i" is there too. Should one table be able to have both?
 14. **Two names can print alike in a message.** A member named with the eight characters `<U+0430>`, and one named with U+0430 itself, both give `is taken by "<U+0430>"`. A `"` in a name isn't escaped either. Should `<` and `"` be written as code points?
+
+## Since those reviews
+Gaps 3, 4, 10 and 11 are mended. For gap 9, a conflict now gives the pair as it was passed, and README.md says which pairs to leave out. For gap 12, README.md says that a name's length is the caller's to limit. The owner has decided that the others stay as they are.
