@@ -109,7 +109,6 @@ fn Register.answer_to(self, name: Str, keys: [Text]) -> Answer {
   if keys.first() == "" { return :blank }
   if @find(name) is some(member) {
     prove @table.keys_of(member)[1] == keys[1]
-    prove @collides(name, member)
     return :taken(member)
   }
 

@@ -55,7 +55,7 @@ proof fn most_is_likeliest(
   }
 
   // The first choice covers some character, so the best one does too.
-  prove total_in(counts, choices[0]) > 0 by { counts_cover(scripts, chars, counts, choices[0]) }
+  prove total_in(counts, choices[0]) > 0
   counts_cover(scripts, chars, counts, best)
   prove every c in chars {
     scripts.stray_count(chars, best) <= scripts.stray_count(chars, [scripts.script_of(c)])
