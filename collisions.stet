@@ -63,13 +63,17 @@ const accent_flags: List<Bool> = find_accents()
 // reorders them unless a character of class 0 stands between. Only a mark can have another class.
 fn find_accents() -> List<Bool> {
   var flags = List<Bool>()
-  for code in 0..0x11_0000 {
-    c = Char.of(u32(code)) else continue
-    if unicode.category(c) is not :nonspacing_mark | :spacing_mark { continue }
-    probe = "\u{345}{c}\u{334}"
-    if unicode.nfd(probe) != probe {
-      flags.grow_to(code, false)
-      flags.push(true)
+  marks = unicode.category_ranges("M") else panic("marks are a category")
+  for range in marks.chunks(2) {
+    [first, last] = range else panic("a range has two ends")
+    for code in first..=last {
+      bits = u32.of(code) else panic("a code point fits in 32 bits")
+      mark = Char.of(bits) else panic("a mark is a character")
+      probe = "\u{345}{mark}\u{334}"
+      if unicode.nfd(probe) != probe {
+        flags.grow_to(Int(bits), false)
+        flags.push(true)
+      }
     }
   }
 
