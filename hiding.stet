@@ -19,6 +19,10 @@ fn Table.first_hidden(self, name: Str) -> Hidden? {
   last_shown = chars.find_last_where(c => not @is_padding(c)) else -1
   var at: Size = 0
   for index, c in chars {
+    // `at` is this character's place, and nothing before it is hidden.
+    invariant at == size_in_bytes(chars[..index])
+    invariant every earlier in 0..index { not @is_hidden(chars, earlier) }
+
     is_outer_space = c.is_space() and not (first_shown < index < last_shown)
     if changes_direction(c) or ((is_unseen(c) or is_outer_space) and not @is_invisible(c)) {
       return Hidden { at, char: c }
