@@ -57,10 +57,8 @@ pairs = confusables.filter(pair => unicode.nfd(pair.0) == pair.0)
 
 ### Forms
 A name has four forms, each in NFD: as typed, small (by Unicode's full case folding), the small form in capitals, and the small form with only its first character in capitals. Two texts look alike if they have the same key, which is `table.skeleton(unicode.nfd(text))` with each run of accents sorted. An accent is a character whose combining class isn't 0. Two names collide if any form of one looks like any form of the other.
-- The order of the accents in a run is ignored, once look-alikes are replaced and invisible characters are gone. So "ǖ" and "ṻ" collide, though neither finds the other.
-- Swapping a look-alike into a name never changes its key as typed, with one limit: an accent whose skeleton has something other than accents. With U+0301 ~ "'", "a'" U+0323 is welcome beside "a" U+0301 U+0323, since NFD puts U+0323 before the accent but not before the apostrophe.
-- Other capitalizations aren't tried. "PayPaI" gets past "paypal", though not past "PayPal".
-- Collisions don't chain. "paypai" and "paypal" can both be members, though "paypa1" collides with each.
+
+The order of the accents in a run is ignored, once look-alikes are replaced and invisible characters are gone. So "ǖ" and "ṻ" collide, though neither finds the other.
 
 ### Answers
 A name gets the first of these that applies.
@@ -86,11 +84,6 @@ A name hides each of these, which could make it a perfect copy of another. Here,
 - A control character (category Cc), or one that Unicode calls default ignorable, such as U+034F, unless it's invisible.
 
 Some languages need a joiner, such as U+200C. To permit one, pair it with `""`, and give it a range in a neutral script so that it doesn't make a name mixed. A name then collides with the same name without it.
-
-These are yours to handle:
-- Other characters that look blank, such as the empty braille pattern U+2800. Pair them with `""`, or refuse them yourself.
-- Doubled spaces. "anna  lee" is welcome beside "anna lee".
-- A name's length, which has no limit here.
 
 ### Restyling
 `restyle` lets a member change their capitals, or how their accents are typed. They're kept exactly as newly typed, in the same place in the list, and the old spelling is forgotten. The spelling that they already have succeeds, and changes nothing.
@@ -139,6 +132,29 @@ for member in report {
 ```
 
 If your rules have changed since, restore it under the new ones, which comes to the same as a move. So to keep the members who have a joiner, permit it before you restore.
+
+### Limits
+The examples here have the pairs "I" ~ "l", "l" ~ "1" and U+200B ~ "".
+
+**Some look-alikes get past a register.**
+- Only a name's four forms are tried, and not every capitalization. "PayPaI", which ends in a capital i, is welcome beside "paypal", though not beside "PayPal".
+- The same goes for a reserved name. With "paypal" reserved, "PayPaI" is welcome, so reserve each capitalization that matters, such as "PayPal".
+- The first character is the one that's put in capitals, even if it's invisible or isn't a letter. So "PaypaI" is refused beside "paypal", but is welcome beside U+200B "paypal".
+- A reserved name that hides a character doesn't protect the name that it shows as. Reserving "bob " leaves "bob" welcome, even when a move or a restore reserved it. If you mind that, reserve "bob" too.
+- A dotless i with a dot above it passes for "i", so "adm" U+0131 U+0307 "n" is welcome beside "admin". Pairing "i" with U+0131 U+0307 catches it, but that's refused as expanding forever if you also have U+0131 ~ "i", as Unicode's list does.
+- Swapping a look-alike into a name can change its key as typed if an accent's skeleton has something other than accents. With U+0301 ~ "'", "a'" U+0323 is welcome beside "a" U+0301 U+0323, since NFD puts U+0323 before the accent but not before the apostrophe. No other swap can.
+- Collisions don't chain. "paypai" and "paypal" can both be members, though "paypa1" collides with each.
+- Spaces inside a name all count, so `"anna  lee"`, with two, is welcome beside "anna lee".
+- Some characters look blank but don't count as hidden, such as the empty braille pattern U+2800. Pair them with `""`, or refuse them yourself.
+
+**Some members can't have the spelling that they want.**
+- An impostor can keep a member from their own capitals. Once "PayPaI" has joined beside "paypal", the older member can't restyle to "PayPal". That's so even if they had that spelling before.
+- A restyle can't always be undone. If "PayPal" is reserved after "PayPaI" has joined, and the member restyles to "paypai", they're refused their old spelling.
+- Capitals follow no particular language, so Turkish and Greek members can't always use their own. Restyling "ılık" to "Ilık", "ismail" to "İsmail" or "οδός" to "ΟΔΟΣ" says that there's no such member.
+
+**Two more things are yours to handle.**
+- Two names can print alike in a message. Messages write anything but printable ASCII as a code point, and don't escape `<` or `"`. So a member named U+0430 and one named with the eight characters `<U+0430>` both give `is taken by "<U+0430>"`. To tell them apart, use the name in the answer and not its message.
+- A name's length has no limit here, so set one. A collision can have a piece for each character of the two names, and a move reports every collision, so one very long member can make a move run out of memory.
 
 ## Tables and scripts
 A register is built on these, which you can also use by themselves. A table doesn't change case or normalize.
@@ -202,7 +218,7 @@ These go by a name's four forms and their keys, and by your pairs in NFD. That a
 
 **Skeletons**
 
-These are proved for a table, and not for a register. That no swap gets past a register, within the limit under Forms, is only tested.
+These are proved for a table, and not for a register. That no swap gets past a register, within the limit on accents under Limits, is only tested.
 - The skeleton of a skeleton is itself, and two names clash exactly when their skeletons are equal.
 - Two names clash exactly when some chain of swaps, each of one side of a pair for the other, leads from one to the other. swaps.stet defines that from your pairs alone.
 - A skeleton is the longest spelling of the name that has no invisible characters. Among those as long, it has the lowest code point at each place.
@@ -234,7 +250,7 @@ The proofs above rest on these checks, of which the first two are in `Table.new`
 - That a mixture's fault is reported before a range's.
 - How a tie between expected scripts is broken, the order in which scripts are listed, and the wording of messages.
 - The way to normalize names for a table that's shown above, and its limit.
-- That a swap never changes a register's key within the limit under Forms, which is tried on drawn pairs and names.
+- That a swap never changes a register's key within the limit on accents under Limits, which is tried on drawn pairs and names.
 - A register's forms and keys, every "oldest" and "earliest", which two forms explain a collision and how they're cut, who is kept by a move and the answers in its report, and the way to restore a register. These are compared with a slow model, apart from the cuts between reordered accents, which are tried on all short names.
 - That restyling misses no reserved name that stands in the way, and gives the earliest. This is compared with a slow model too.
 - Which characters change direction, are control characters or are default ignorable. Every character is tried against Unicode's lists, and every one that NFD leaves whole is tried as an accent. Which are invisible is compared with the slow model.
