@@ -1,4 +1,4 @@
-import lookalike { Collision, Mixing, Register, Restyling, Stray }
+import lookalike { Collision, Hidden, Mixing, Register, Restyling, Stray }
 import ./sample { register_of, usual_pairs, usual_scripts }
 
 // The other name, and then the two forms that matched.
@@ -103,6 +103,27 @@ test "a member who restyles away from a reserved name can't go back" {
   expect register.restyle("PayPaI") == :restyled("PayPaI")
   expect register.restyle("paypai") == :restyled("PayPaI")
   expect reserved_for(refusal(edit register, "PayPaI")) == "PayPal"
+}
+
+test "a spelling is refused as mixed before it's refused for what it hides" {
+  var register = register_of(["i k"], [("I", "")])
+  register.reserve(" k")
+  strays: List<Stray> = [Stray { at: 2, char: '\u{212a}', script: "Unknown" }]
+  expect refusal(edit register, "I \u{212a}") == :mixed(Mixing { expected: ["Latin"], strays })
+
+  // The member already collides with the reserved name, so that isn't the reason.
+  expect refusal(edit register, "I k") == :hides(Hidden { at: 1, char: ' ' })
+  expect register.restyle("i K") == :restyled("i k")
+}
+
+test "the reserved names that a member may pass over still stop a newcomer" {
+  var register = register_of(["anna", "paypai"])
+  for name in ["PayPaI", "PAYPAI", "PayPal"] { register.reserve(name) }
+  expect register.restyle("Anna") == :restyled("anna")
+  expect reserved_for(refusal(edit register, "PayPaI")) == "PayPal"
+  expect register.restyle("PayPai") == :restyled("paypai")
+  expect register.remove("paypai") == "PayPai"
+  expect register.sign_up("PayPaI") is :reserved(collision) and collision.name == "PayPaI"
 }
 
 test "a restyling is put into words" {
