@@ -26,6 +26,8 @@ part collisions
 part hiding
 part register
 part restyling
+part refusals
+part former_names
 part proofs/skeletons
 part proofs/order
 part proofs/strays

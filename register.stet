@@ -80,7 +80,7 @@ fn in_nfd(pairs: [Pair]) -> List<Pair> {
 // Answers a newcomer, who becomes the newest member if they're welcome.
 pub fn Register.sign_up(edit self, name: Str) -> Answer {
   claim (result is :welcome) == (old self).admits(name)
-  claim (old self).is_due(name, result)
+  claim (old self).is_right_answer(name, result)
   claim every other: Text {
     @is_member(other) == ((old self).is_member(other) or (other == name and result is :welcome))
   }
@@ -96,7 +96,7 @@ pub fn Register.sign_up(edit self, name: Str) -> Answer {
 // Says what `sign_up` would, without anyone joining.
 pub fn Register.ask(self, name: Str) -> Answer {
   claim (result is :welcome) == @admits(name)
-  claim @is_due(name, result)
+  claim @is_right_answer(name, result)
 
   @answer_to(name, @table.keys_of(name))
 }
@@ -104,44 +104,25 @@ pub fn Register.ask(self, name: Str) -> Answer {
 fn Register.answer_to(self, name: Str, keys: [Text]) -> Answer {
   proved require @table.keys_of(name) returns _ and keys == @table.keys_of(name)
   claim (result is :welcome) == @admits(name)
-  claim @is_due(name, result)
+  claim @is_right_answer(name, result)
 
-  if keys.first() == "" { return :blank }
-  if @find(name) is some(member) {
+  // A blank name is refused as that, even if a member has its small form.
+  if keys[0] != "" and @find(name) is some(member) {
     prove @table.keys_of(member)[1] == keys[1]
     return :taken(member)
   }
 
-  // No two members share a key, so the first with each key is the only one.
-  members = @member_roll.firsts_with(keys)
-  prove every member in members { @is_member(member) and @collides(name, member) }
-  if not members.is_empty() {
-    prove @is_member(members[0]) and @collides(name, members[0])
-    collisions = members.map(member => @explained(name, member))
-
-    // Without these steps, showing that no member is left out takes the prover's longer search.
-    prove every member: Text {
-      if @is_member(member) and @collides(name, member) { members.has(member) }
-    }
-
-    prove every at, member in members { collisions[at].name == member }
-    return :looks_like(collisions)
-  }
-
-  if @reserved_roll.firsts_with(keys).first() is some(reserved) {
-    prove @is_reserved(reserved) and @collides(name, reserved)
-    return :reserved(@explained(name, reserved))
-  }
-
-  if @scripts.mixing(name) is some(mixing) { return :mixed(mixing) }
-  if @table.first_hidden(name) is some(hidden) { return :hides(hidden) }
-  :welcome
+  if @refusal(name, keys, member: none) is some(refusal) { refusal.to_answer() } else { :welcome }
 }
 
-fn Register.explained(self, newcomer: Str, name: Str) -> Collision {
-  claim result.name == name and result.joins_up()
-
-  @table.collision(newcomer, name) else panic("names that share a key collide")
+fn Refusal.to_answer(take self) -> Answer {
+  match take self {
+    :blank => :blank
+    :looks_like(collisions) => :looks_like(collisions)
+    :reserved(collision) => :reserved(collision)
+    :mixed(mixing) => :mixed(mixing)
+    :hides(hidden) => :hides(hidden)
+  }
 }
 
 // The members as they were typed, oldest first.
@@ -322,32 +303,16 @@ pub spec fn Register.admits(self, name: Str) -> Bool {
 }
 
 // The answer's reason is true of the name, and no earlier reason is.
-pub spec fn Register.is_due(self, name: Str, answer: Answer) -> Bool {
-  (answer is :blank) == @is_blank(name) and match answer {
-    :blank => true
-    :taken(member) => @is_member(member) and small_form(member) == small_form(name)
-    :looks_like(collisions) => not collisions.is_empty()
-      and (every collision in collisions {
-        @is_member(collision.name)
-          and @collides(name, collision.name)
-          and small_form(collision.name) != small_form(name)
-          and collision.joins_up()
-      })
-      and every member: Text {
-        if @is_member(member) and @collides(name, member) {
-          any collision in collisions { collision.name == member }
-        }
-      }
-    :reserved(collision) => @is_unlike_members(name)
-      and @is_reserved(collision.name)
-      and @collides(name, collision.name)
-      and collision.joins_up()
-    :mixed(mixing) =>
-      @is_unlike_members(name) and @is_unlike_reserved(name) and @scripts.mixing(name) == mixing
-    :hides(hidden) => @is_unlike_members(name)
-      and @is_unlike_reserved(name)
-      and not @scripts.is_mixed(name)
-      and @table.is_first_hidden(name, hidden)
+pub spec fn Register.is_right_answer(self, name: Str, answer: Answer) -> Bool {
+  match answer {
+    :blank => @is_right_refusal(none, name, :blank)
+    :taken(member) =>
+      not @is_blank(name) and @is_member(member) and small_form(member) == small_form(name)
+    :looks_like(collisions) => @is_right_refusal(none, name, :looks_like(collisions))
+      and every collision in collisions { small_form(collision.name) != small_form(name) }
+    :reserved(collision) => @is_right_refusal(none, name, :reserved(collision))
+    :mixed(mixing) => @is_right_refusal(none, name, :mixed(mixing))
+    :hides(hidden) => @is_right_refusal(none, name, :hides(hidden))
     :welcome => @admits(name)
   }
 }

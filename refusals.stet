@@ -1,0 +1,103 @@
+// The checks that a name has to pass, whether it's a newcomer's or a member's new spelling.
+//
+// Here `member` is the one who's restyling, and is none for a newcomer. It makes two differences:
+// the name may collide with that member, and with the reserved names that they already do.
+
+part of lookalike
+
+// The cases that an `Answer` and a `Restyling` share, which are described there.
+type Refusal =
+  | blank
+  | looks_like(List<Collision>)
+  | reserved(Collision)
+  | mixed(Mixing)
+  | hides(Hidden)
+
+// Gives the first reason to refuse the name, or none if there's none.
+fn Register.refusal(self, name: Str, keys: [Text], member: Str?) -> Refusal? {
+  proved require @table.keys_of(name) returns _ and keys == @table.keys_of(name)
+  proved require if member is some(present) {
+    @is_member(present) and small_form(present) == small_form(name)
+  }
+
+  claim @is_right_refusal(member, name, result)
+
+  if keys[0] == "" { return :blank }
+
+  // No two members share a key, so the first with each key is the only one.
+  var rivals = @member_roll.firsts_with(keys)
+  rivals.retain(rival => rival != member)
+  prove every other: Text {
+    if @is_rival(member, name, other) { rivals.has(other) }
+  }
+
+  if not rivals.is_empty() {
+    collisions = rivals.map(rival => @explained(name, rival))
+    prove every at, rival in rivals { collisions[at].name == rival }
+    return :looks_like(collisions)
+  }
+
+  if @reserved_against(keys, member) is some(reserved) {
+    return :reserved(@explained(name, reserved))
+  }
+
+  if @scripts.mixing(name) is some(mixing) { return :mixed(mixing) }
+  if @table.first_hidden(name) is some(hidden) { return :hides(hidden) }
+  none
+}
+
+// The earliest reserved name that stands in the way of a name with these keys.
+fn Register.reserved_against(self, keys: [Text], member: Str?) -> Text? {
+  present = member else return @reserved_roll.firsts_with(keys).first()
+
+  // The other three forms are made from the small form, so the member has their keys already.
+  @reserved_roll.first_with_but(keys[0], @table.keys_of(present))
+}
+
+fn Register.explained(self, newcomer: Str, name: Str) -> Collision {
+  claim result.name == name and result.joins_up()
+
+  @table.collision(newcomer, name) else panic("names that share a key collide")
+}
+
+// The refusal's reason is true of the name, and no earlier reason is. If it's none, no reason is.
+spec fn Register.is_right_refusal(self, member: Str?, name: Str, refusal: Refusal?) -> Bool {
+  (refusal is some(:blank)) == @is_blank(name) and match refusal {
+    some(:blank) => true
+    some(:looks_like(collisions)) => not collisions.is_empty()
+      and (every collision in collisions {
+        @is_rival(member, name, collision.name) and collision.joins_up()
+      })
+      and every other: Text {
+        if @is_rival(member, name, other) {
+          any collision in collisions { collision.name == other }
+        }
+      }
+    some(:reserved(collision)) => @has_no_rival(member, name)
+      and @is_reserved(collision.name)
+      and @collides(name, collision.name)
+      and (if member is some(present) { not @collides(present, collision.name) })
+      and collision.joins_up()
+    some(:mixed(mixing)) => @is_available(member, name) and @scripts.mixing(name) == mixing
+    some(:hides(hidden)) => @is_available(member, name)
+      and not @scripts.is_mixed(name)
+      and @table.is_first_hidden(name, hidden)
+    none => @is_available(member, name) and not @scripts.is_mixed(name) and not @hides(name)
+  }
+}
+
+// A rival is any other member that the name collides with.
+spec fn Register.is_rival(self, member: Str?, name: Str, other: Str) -> Bool {
+  @is_member(other) and other != member and @collides(name, other)
+}
+
+spec fn Register.has_no_rival(self, member: Str?, name: Str) -> Bool {
+  every other: Text {
+    if @is_member(other) and other != member { not @collides(name, other) }
+  }
+}
+
+// Nobody else has the name. For a member, this leaves out that no reserved name was missed.
+spec fn Register.is_available(self, member: Str?, name: Str) -> Bool {
+  @has_no_rival(member, name) and (member is not none or @is_unlike_reserved(name))
+}
