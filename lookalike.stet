@@ -15,6 +15,7 @@ pub module
 must only panic explicitly
 
 import unicode
+import ./reservations { Reservations }
 import ./roll { Roll }
 import ./settling
 import ./swaps { leads_to }

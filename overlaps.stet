@@ -1,7 +1,4 @@
 // Finds the earliest name that has one key but none of some others, by counting and not by search.
-//
-// Any number of reserved names may collide with a member, each by keys of its own. Restyling has
-// to pass over all of those to find the first one that doesn't.
 
 import ./tally { Tally }
 

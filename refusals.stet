@@ -48,10 +48,10 @@ fn Register.refusal(self, name: Str, keys: [Text], member: Str?) -> Refusal? {
 
 // The earliest reserved name that stands in the way of a name with these keys.
 fn Register.reserved_against(self, keys: [Text], member: Str?) -> Text? {
-  present = member else return @reserved_roll.firsts_with(keys).first()
+  present = member else return @reservations.roll.firsts_with(keys).first()
 
   // The other three forms are made from the small form, so the member has their keys already.
-  @reserved_roll.first_with_but(keys[0], @table.keys_of(present))
+  @reservations.first_with_but(keys[0], @table.keys_of(present))
 }
 
 fn Register.explained(self, newcomer: Str, name: Str) -> Collision {

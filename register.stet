@@ -34,8 +34,8 @@ pub Answer is Shown {
 }
 
 // Members and reserved names, each kept as it was typed.
-pub type Register { table: Table, scripts: Scripts, member_roll: Roll, reserved_roll: Roll }
-  claim has_right_keys(@member_roll, @table) and has_right_keys(@reserved_roll, @table)
+pub type Register { table: Table, scripts: Scripts, member_roll: Roll, reservations: Reservations }
+  claim has_right_keys(@member_roll, @table) and has_right_keys(@reservations.roll, @table)
 
   // No member is blank, is mixed or hides a character, and no two collide.
   claim every name: Text {
@@ -70,7 +70,7 @@ pub fn Register.new(
     fail TableError.conflict(pairs[at], texts)
   }
 
-  Register { table, scripts, member_roll: Roll.new(), reserved_roll: Roll.new() }
+  Register { table, scripts, member_roll: Roll.new(), reservations: Reservations.new() }
 }
 
 fn in_nfd(pairs: [Pair]) -> List<Pair> {
@@ -170,21 +170,19 @@ pub fn Register.reserve(edit self, name: Str) {
     @is_reserved(other) == ((old self).is_reserved(other) or other == name)
   }
 
-  claim identical(self, Register { ..old self, reserved_roll: @reserved_roll })
+  claim identical(self, Register { ..old self, reservations: @reservations })
   claim if (old self).is_reserved(name) { identical(self, old self) }
 
-  // Restyling mustn't go through the reserved names that collide with a member, beyond the first
-  // with each key. Nobody can join or restyle into a collision, so none will arise later.
   keys = @table.keys_of(name)
-  is_tracked = @member_roll.has_any_key(keys) and @reserved_roll.has_any_key(keys)
-  @reserved_roll.add(name, keys, is_tracked)
+  collides_with_member = @member_roll.has_any_key(keys)
+  @reservations.add(name, keys, collides_with_member)
 }
 
 // The reserved names, earliest first.
 pub fn Register.reserved(self) -> List<Text> {
   claim every name: Text { result.has(name) == @is_reserved(name) }
 
-  @reserved_roll.names()
+  @reservations.roll.names()
 }
 
 // Releases the reserved name that has exactly this text. It returns false if there's none.
@@ -194,9 +192,9 @@ pub fn Register.release(edit self, name: Str) -> Bool {
     @is_reserved(other) == ((old self).is_reserved(other) and other != name)
   }
 
-  claim identical(self, Register { ..old self, reserved_roll: @reserved_roll })
+  claim identical(self, Register { ..old self, reservations: @reservations })
 
-  @reserved_roll.remove(name)
+  @reservations.remove(name)
 }
 
 // A member who wasn't kept by a move to new rules, and the answer that they got.
@@ -271,7 +269,7 @@ pub spec fn is_conflict_in_nfd(pairs: [Pair], pair: Pair, texts: Pair) -> Bool {
 
 pub spec fn Register.is_member(self, name: Str) -> Bool { @member_roll.has(name) }
 
-pub spec fn Register.is_reserved(self, name: Str) -> Bool { @reserved_roll.has(name) }
+pub spec fn Register.is_reserved(self, name: Str) -> Bool { @reservations.roll.has(name) }
 
 pub spec fn Register.is_blank(self, name: Str) -> Bool { @table.keys_of(name).first() == "" }
 

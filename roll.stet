@@ -4,19 +4,17 @@
 // names may share a key, so nothing but `names` goes through them all.
 
 import sorted { SortedMap }
-import ./overlaps { Overlaps }
 
 // A later name has a higher serial number.
-type Entry { serial: Int, keys: List<Text> }
+pub data Entry { serial: Int, keys: List<Text> }
 
 // The names that have one key, by their serial numbers.
-type Holders = SortedMap<Int, Text>
+pub type Holders = SortedMap<Int, Text>
 
 // The holders of each key that any name has.
 type Index = Map<Text, Holders>
 
-// `overlaps` has the tracked names. Among the holders of any key, those come after all the others.
-pub type Roll { entries: Map<Text, Entry>, index: Index, overlaps: Overlaps, next_serial: Int }
+pub type Roll { entries: Map<Text, Entry>, index: Index, pub readonly next_serial: Int }
   claim is_valid(@index)
   claim every _, entry in @entries { entry.serial < @next_serial }
   claim every one, first in @entries {
@@ -39,14 +37,11 @@ pub type Roll { entries: Map<Text, Entry>, index: Index, overlaps: Overlaps, nex
 pub fn Roll.new() -> Roll {
   claim every name: Text { result.keys_of(name) is none }
 
-  Roll { entries: Map(), index: Map(), overlaps: Overlaps.new(), next_serial: 0 }
+  Roll { entries: Map(), index: Map(), next_serial: 0 }
 }
 
 // Adds a name as the latest, unless it's here already. Its keys may repeat.
-//
-// Tracking a name takes more time and room, and saves `first_with_but` from going through it. It
-// changes no answer. A name that shares a key with a tracked one is always tracked too.
-pub fn Roll.add(edit self, name: Str, take keys: List<Text>, is_tracked: Bool = false) {
+pub fn Roll.add(edit self, name: Str, take keys: List<Text>) {
   claim if (old self).has(name) { identical(self, old self) } else { @keys_of(name) == old keys }
   claim every other: Text {
     other == name or @keys_of(other) == (old self).keys_of(other)
@@ -56,25 +51,22 @@ pub fn Roll.add(edit self, name: Str, take keys: List<Text>, is_tracked: Bool = 
   serial = @next_serial
   @next_serial += 1
   add_holder(edit @index, keys, serial, name)
-  if is_tracked or @overlaps.has_any_key(keys) { @overlaps.add(serial, keys) }
   @entries[name] = Entry { serial, keys }
 }
 
-// Returns false if the name wasn't here.
-pub fn Roll.remove(edit self, name: Str) -> Bool {
-  claim result == (old self).has(name) and not @has(name)
+// Returns the name's entry, or none if it wasn't here.
+pub fn Roll.remove(edit self, name: Str) -> Entry? {
+  claim (result is not none) == (old self).has(name) and not @has(name)
   claim every other: Text {
     other == name or @keys_of(other) == (old self).keys_of(other)
   }
 
-  entry = @entries.swap_remove(name) else return false
+  entry = try @entries.swap_remove(name)
   remove_holder(edit @index, entry.keys, entry.serial)
-  @overlaps.remove(entry.serial, entry.keys)
-  true
+  entry
 }
 
-// Gives one name's place to another, which has keys of its own. Names can only be tracked in the
-// order that they came, so afterward none is.
+// Gives one name's place to another, which has keys of its own.
 pub fn Roll.replace(edit self, former: Str, name: Str, take keys: List<Text>) {
   proved require @has(former) and not @has(name)
   claim not @has(former) and @keys_of(name) == old keys
@@ -88,7 +80,6 @@ pub fn Roll.replace(edit self, former: Str, name: Str, take keys: List<Text>) {
 
   entry = @entries.swap_remove(former) else panic("the name is on the roll")
   remove_holder(edit @index, entry.keys, entry.serial)
-  @overlaps = Overlaps.new()
   add_holder(edit @index, keys, entry.serial, name)
   @entries[name] = Entry { serial: entry.serial, keys }
 }
@@ -99,6 +90,12 @@ pub fn Roll.names(self) -> List<Text> {
   claim @is_in_order(result)
 
   @in_order(@entries.keys())
+}
+
+pub fn Roll.has(self, name: Str) -> Bool {
+  claim result == (@keys_of(name) is not none)
+
+  @entries.has(name)
 }
 
 // Says whether any name has one of these keys.
@@ -138,31 +135,19 @@ pub fn Roll.firsts_with(self, keys: [Text]) -> List<Text> {
   @in_order(names)
 }
 
-// The earliest name that has this key, but none of the `excluded` ones. The only names that it
-// goes through are untracked ones that are excluded.
-pub fn Roll.first_with_but(self, key: Str, excluded: [Text]) -> Text? {
-  claim if result is some(name) {
-    @holds(name, key) and every each in excluded { not @holds(name, each) }
-  }
-
-  if excluded.has(key) { return none }
-  holders = try @index.get(key)
-  for next in holders.iter() {
-    prove holder(@index, key, next.key) == next.value
-    if not @holds_any(next.value, excluded) { return next.value }
-    if @overlaps.has(next.key) {
-      first = try @overlaps.first_with_but(key, excluded)
-      found = holders.get(first) else panic("the tracked names are on the roll")
-      prove holder(@index, key, first) == found
-      if @holds_any(found, excluded) { panic("the counts leave out the names that are excluded") }
-      return found
+// The names that have this key, or none if no name has.
+pub fn Roll.holders_of(self, key: Str) -> read Holders? {
+  claim if result is some(holders) {
+    holders.is_valid() and every serial: Int {
+      if holders.get(serial) is some(name) { @holds(name, key) }
     }
   }
 
-  none
+  @index.get(key)
 }
 
-fn Roll.holds_any(self, name: Str, keys: [Text]) -> Bool {
+// Says whether a name that's here has one of these keys.
+pub fn Roll.holds_any(self, name: Str, keys: [Text]) -> Bool {
   entry = @entries.get(name) else panic("the name is on the roll")
   entry.keys.any(key => keys.has(key))
 }
@@ -211,8 +196,6 @@ pub spec fn Roll.is_in_order(self, names: [Text]) -> Bool {
       and earlier <= later
   }
 }
-
-pub spec fn Roll.has(self, name: Str) -> Bool { @keys_of(name) is not none }
 
 pub spec fn Roll.holds(self, name: Str, key: Str) -> Bool {
   @keys_of(name) is some(keys) and keys.has(key)
