@@ -1,4 +1,4 @@
-// Compares names in each of four capitalizations, as a register does.
+// Says which forms of two names collide, and how they line up.
 
 part of lookalike
 
@@ -20,72 +20,6 @@ pub Collision is Shown {
 pub spec fn Collision.joins_up(self) -> Bool {
   @pieces.flat_map(piece => piece.left.char_list()) == @forms.0.char_list()
     and @pieces.flat_map(piece => piece.right.char_list()) == @forms.1.char_list()
-}
-
-fn small_form(name: Str) -> Text { unicode.nfd(unicode.fold_full(unicode.nfd(name))) }
-
-// A name as typed, in small letters, in capitals and with a first capital, each in NFD.
-fn name_forms(name: Str) -> [Text; 4] {
-  small = small_form(name)
-  initial = Text.from_chars(small.char_list().first_items(1))
-  [
-    unicode.nfd(name),
-    small,
-    unicode.nfd(unicode.upper(small)),
-    unicode.nfd(unicode.upper(initial) + small.trim_prefix(initial)),
-  ]
-}
-
-// Texts in NFD look alike if they have the same key. It ignores the order of the accents in a run,
-// since NFD orders them by class, and an accent's look-alike may be of another class.
-fn Table.key(self, form: Str) -> Text { with_accents_sorted(@reduce(form.char_list())) }
-
-// Sorts each run of accents by class, as NFD does, and then by code point. The characters have to
-// be decomposed already.
-fn with_accents_sorted(take chars: List<Char>) -> Text {
-  var start: Size = 0
-  for end in 0..=chars.size {
-    if end < chars.size and is_accent(chars[end]) { continue }
-    if end > start + 1 { chars[start..end].sort() }
-    start = end + 1
-  }
-
-  unicode.nfd(Text.from_chars(chars))
-}
-
-// Whether a character that NFD doesn't decompose has a combining class other than 0.
-fn is_accent(c: Char) -> Bool { accent_flags.get(Int(c)) == true }
-
-// Whether each code point is an accent, as far as the last one that is.
-const accent_flags: List<Bool> = find_accents()
-
-// `unicode` doesn't give a character's class. But U+0345 has a higher one than U+0334, so NFD
-// reorders them unless a character of class 0 stands between. Only a mark can have another class.
-fn find_accents() -> List<Bool> {
-  var flags = List<Bool>()
-  marks = unicode.category_ranges("M") else panic("marks are a category")
-  for range in marks.chunks(2) {
-    [first, last] = range else panic("a range has two ends")
-    for code in first..=last {
-      bits = u32.of(code) else panic("a code point fits in 32 bits")
-      mark = Char.of(bits) else panic("a mark is a character")
-      probe = "\u{345}{mark}\u{334}"
-      if unicode.nfd(probe) != probe {
-        flags.grow_to(Int(bits), false)
-        flags.push(true)
-      }
-    }
-  }
-
-  flags
-}
-
-// The key of each form, in the same order. Two names collide if they share any.
-fn Table.keys_of(self, name: Str) -> List<Text> {
-  claim result.size == 4
-  claim result[0] == @key(unicode.nfd(name)) and result[1] == @key(small_form(name))
-
-  name_forms(name).map(form => @key(form))
 }
 
 // Explains by the newcomer's earliest form that matches, and the name's earliest that matches that.

@@ -23,6 +23,8 @@ import ./swaps { leads_to }
 part explaining
 part scripts
 part strays
+part accents
+part forms
 part collisions
 part hiding
 part register

@@ -1,0 +1,29 @@
+// Writes a name in the four forms that a register compares, and gives each form its key.
+
+part of lookalike
+
+fn small_form(name: Str) -> Text { unicode.nfd(unicode.fold_full(unicode.nfd(name))) }
+
+// A name as typed, in small letters, in capitals and with a first capital, each in NFD.
+fn name_forms(name: Str) -> [Text; 4] {
+  small = small_form(name)
+  initial = Text.from_chars(small.char_list().first_items(1))
+  [
+    unicode.nfd(name),
+    small,
+    unicode.nfd(unicode.upper(small)),
+    unicode.nfd(unicode.upper(initial) + small.trim_prefix(initial)),
+  ]
+}
+
+// Texts in NFD look alike if they have the same key. It ignores the order of the accents in a run,
+// since NFD orders them by class, and an accent's look-alike may be of another class.
+fn Table.key(self, form: Str) -> Text { with_accents_sorted(@reduce(form.char_list())) }
+
+// The key of each form, in the same order. Two names collide if they share any.
+fn Table.keys_of(self, name: Str) -> List<Text> {
+  claim result.size == 4
+  claim result[0] == @key(unicode.nfd(name)) and result[1] == @key(small_form(name))
+
+  name_forms(name).map(form => @key(form))
+}
