@@ -24,14 +24,13 @@ pub spec fn Collision.joins_up(self) -> Bool {
 
 // Explains by the newcomer's earliest form that matches, and the name's earliest that matches that.
 // It returns none if the two don't collide.
-fn Table.collision(self, newcomer: Str, name: Str) -> Collision? {
+fn Table.collision(self, newcomer: KeyedName, name: Str) -> Collision? {
   claim if result is some(collision) { collision.name == name and collision.joins_up() }
 
-  forms = name_forms(name)
-  keys = forms.map(form => @key(form))
-  for left in name_forms(newcomer) {
-    at = keys.find(@key(left)) else continue
-    right = forms[at]
+  other = @keyed(name)
+  for at, left in newcomer.forms {
+    other_at = other.keys.find(newcomer.keys[at]) else continue
+    right = other.forms[other_at]
     pieces = @explain(left, right) else @explain_reordered(left, right)
     return Collision { name, forms: (left, right), pieces }
   }

@@ -4,30 +4,34 @@ fn sample_table() -> Table {
   Table.new([("rn", "m"), ("I", "l"), ("l", "1"), ("0", "O"), ("\u{200b}", "")])
 }
 
+fn Table.collision_of(self, newcomer: Str, name: Str) -> Collision? {
+  @collision(@keyed(newcomer), name)
+}
+
 test "a collision is explained by the newcomer's earliest form, and then by the other's" {
   table = sample_table()
-  expect table.collision("paypaI", "paypal")?.forms == ("paypaI", "paypal")
-  expect table.collision("PaypaI", "paypal")?.forms == ("PaypaI", "Paypal")
-  expect table.collision("paypal", "PaypaI")?.forms == ("Paypal", "PaypaI")
-  expect table.collision("1", "L")?.forms == ("1", "l")
-  expect table.collision("1", "i")?.forms == ("1", "I")
-  expect table.collision("PayPaI", "paypal") is none
+  expect table.collision_of("paypaI", "paypal")?.forms == ("paypaI", "paypal")
+  expect table.collision_of("PaypaI", "paypal")?.forms == ("PaypaI", "Paypal")
+  expect table.collision_of("paypal", "PaypaI")?.forms == ("Paypal", "PaypaI")
+  expect table.collision_of("1", "L")?.forms == ("1", "l")
+  expect table.collision_of("1", "i")?.forms == ("1", "I")
+  expect table.collision_of("PayPaI", "paypal") is none
 }
 
 test "a collision is put into words" {
   table = sample_table()
-  disguised = table.collision("g0ogle", "google") else panic("the names collide")
+  disguised = table.collision_of("g0ogle", "google") else panic("the names collide")
   expect "{disguised}" == `"google" (in "G0OGLE" and "GOOGLE", "0" looks like "O")`
-  dotless = table.collision("maıd", "maid") else panic("the names collide")
+  dotless = table.collision_of("maıd", "maid") else panic("the names collide")
   expect "{dotless}" == `"maid" (both can be written "MAID")`
 }
 
 fn sides(left: Str, right: Str) -> List<(Text, Text)>? {
-  sample_table().collision(left, right)?.pieces.map(piece => (piece.left, piece.right))
+  sample_table().collision_of(left, right)?.pieces.map(piece => (piece.left, piece.right))
 }
 
 test "accents that have to be put in order share a piece, and the rest is cut as usual" {
-  collision = sample_table().collision("e\u{301}\u{200b}\u{323}", "e\u{323}\u{301}")
+  collision = sample_table().collision_of("e\u{301}\u{200b}\u{323}", "e\u{323}\u{301}")
   expect collision?.pieces == [
     Piece { left: "e", right: "e", skeleton: "e" },
     Piece { left: "\u{301}\u{200b}\u{323}", right: "\u{323}\u{301}", skeleton: "\u{323}\u{301}" },
@@ -56,7 +60,7 @@ test "the pieces join up, look alike and are smallest, for any two short names w
   for _, group in names.group_by(name => table.key(name)) {
     for left in group {
       for right in group {
-        collision = table.collision(left, right) else panic("the names collide")
+        collision = table.collision_of(left, right) else panic("the names collide")
         pieces = collision.pieces
         expect collision.forms == (left, right)
         if table.clashes(left, right) {
@@ -123,8 +127,8 @@ test "within the limit, swapping a look-alike into a name never changes its key 
     for (part, swapped) in pairs {
       before = any_text(edit rng, rng.below(4))
       after = any_text(edit rng, rng.below(4))
-      expect register.table.keys_of(before + part + after)[0]
-        == register.table.keys_of(before + swapped + after)[0]
+      expect register.table.keyed(before + part + after).typed_key()
+        == register.table.keyed(before + swapped + after).typed_key()
       swaps += 1
     }
   }

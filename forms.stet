@@ -2,6 +2,22 @@
 
 part of lookalike
 
+// A name's forms, and the key of each in the same order. Two names collide if they share a key.
+type KeyedName { forms: [Text; 4], keys: List<Text> } where keys.size == 4
+
+fn KeyedName.typed_key(self) -> Str { @keys[0] }
+
+fn KeyedName.small_key(self) -> Str { @keys[1] }
+
+fn Table.keyed(self, name: Str) -> KeyedName {
+  claim result.typed_key() == @key(unicode.nfd(name))
+  claim result.small_key() == @key(small_form(name))
+
+  forms = name_forms(name)
+  keys: List<Text> = forms.map(form => @key(form))
+  KeyedName { forms, keys }
+}
+
 fn small_form(name: Str) -> Text { unicode.nfd(unicode.fold_full(unicode.nfd(name))) }
 
 // A name as typed, in small letters, in capitals and with a first capital, each in NFD.
@@ -19,11 +35,3 @@ fn name_forms(name: Str) -> [Text; 4] {
 // Texts in NFD look alike if they have the same key. It ignores the order of the accents in a run,
 // since NFD orders them by class, and an accent's look-alike may be of another class.
 fn Table.key(self, form: Str) -> Text { with_accents_sorted(@reduce(form.char_list())) }
-
-// The key of each form, in the same order. Two names collide if they share any.
-fn Table.keys_of(self, name: Str) -> List<Text> {
-  claim result.size == 4
-  claim result[0] == @key(unicode.nfd(name)) and result[1] == @key(small_form(name))
-
-  name_forms(name).map(form => @key(form))
-}

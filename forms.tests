@@ -21,3 +21,9 @@ test "a name is normalized before it's folded" {
 test "the first character is the one in capitals, even if it isn't a letter" {
   expect name_forms("1a")[3] == "1a" and name_forms("\u{200b}a")[3] == "\u{200b}a"
 }
+
+test "each form has its key" {
+  keyed = Table.new([("I", "l"), ("m", "rn")]).keyed("mI")
+  expect keyed.forms == ["mI", "mi", "MI", "Mi"] and keyed.keys == ["rnI", "rni", "MI", "Mi"]
+  expect keyed.typed_key() == "rnI" and keyed.small_key() == "rni"
+}

@@ -14,31 +14,31 @@ type Refusal =
   | hides(Hidden)
 
 // Gives the first reason to refuse the name, or none if there's none.
-fn Register.refusal(self, name: Str, keys: [Text], member: Str?) -> Refusal? {
-  proved require @table.keys_of(name) returns _ and keys == @table.keys_of(name)
+fn Register.refusal(self, name: Str, keyed: KeyedName, member: Str?) -> Refusal? {
+  proved require @table.keyed(name) returns _ and keyed == @table.keyed(name)
   proved require if member is some(present) {
     @is_member(present) and small_form(present) == small_form(name)
   }
 
   claim @is_right_refusal(member, name, result)
 
-  if keys[0] == "" { return :blank }
+  if keyed.typed_key() == "" { return :blank }
 
   // No two members share a key, so the first with each key is the only one.
-  var rivals = @member_roll.firsts_with(keys)
+  var rivals = @member_roll.firsts_with(keyed.keys)
   rivals.retain(rival => rival != member)
   prove every other: Text {
     if @is_rival(member, name, other) { rivals.has(other) }
   }
 
   if not rivals.is_empty() {
-    collisions = rivals.map(rival => @explained(name, rival))
+    collisions = rivals.map(rival => @explained(keyed, rival))
     prove every at, rival in rivals { collisions[at].name == rival }
     return :looks_like(collisions)
   }
 
-  if @reserved_against(keys, member) is some(reserved) {
-    return :reserved(@explained(name, reserved))
+  if @reserved_against(keyed, member) is some(reserved) {
+    return :reserved(@explained(keyed, reserved))
   }
 
   if @scripts.mixing(name) is some(mixing) { return :mixed(mixing) }
@@ -46,15 +46,15 @@ fn Register.refusal(self, name: Str, keys: [Text], member: Str?) -> Refusal? {
   none
 }
 
-// The earliest reserved name that stands in the way of a name with these keys.
-fn Register.reserved_against(self, keys: [Text], member: Str?) -> Text? {
-  present = member else return @reservations.roll.firsts_with(keys).first()
+// The earliest reserved name that stands in the way of this name.
+fn Register.reserved_against(self, keyed: KeyedName, member: Str?) -> Text? {
+  present = member else return @reservations.roll.firsts_with(keyed.keys).first()
 
   // The other three forms are made from the small form, so the member has their keys already.
-  @reservations.first_with_but(keys[0], @table.keys_of(present))
+  @reservations.first_with_but(keyed.typed_key(), @table.keyed(present).keys)
 }
 
-fn Register.explained(self, newcomer: Str, name: Str) -> Collision {
+fn Register.explained(self, newcomer: KeyedName, name: Str) -> Collision {
   claim result.name == name and result.joins_up()
 
   @table.collision(newcomer, name) else panic("names that share a key collide")

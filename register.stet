@@ -87,9 +87,9 @@ pub fn Register.sign_up(edit self, name: Str) -> Answer {
 
   claim identical(self, Register { ..old self, member_roll: @member_roll })
 
-  keys = @table.keys_of(name)
-  answer = @answer_to(name, keys)
-  if answer is :welcome { @member_roll.add(name, keys) }
+  keyed = @table.keyed(name)
+  answer = @answer_to(name, keyed)
+  if answer is :welcome { @member_roll.add(name, keyed.keys) }
   answer
 }
 
@@ -98,21 +98,21 @@ pub fn Register.ask(self, name: Str) -> Answer {
   claim (result is :welcome) == @admits(name)
   claim @is_right_answer(name, result)
 
-  @answer_to(name, @table.keys_of(name))
+  @answer_to(name, @table.keyed(name))
 }
 
-fn Register.answer_to(self, name: Str, keys: [Text]) -> Answer {
-  proved require @table.keys_of(name) returns _ and keys == @table.keys_of(name)
+fn Register.answer_to(self, name: Str, keyed: KeyedName) -> Answer {
+  proved require @table.keyed(name) returns _ and keyed == @table.keyed(name)
   claim (result is :welcome) == @admits(name)
   claim @is_right_answer(name, result)
 
   // A blank name is refused as that, even if a member has its small form.
-  if keys[0] != "" and @find(name) is some(member) {
-    prove @table.keys_of(member)[1] == keys[1]
+  if keyed.typed_key() != "" and @find(name) is some(member) {
+    prove @table.keyed(member).small_key() == keyed.small_key()
     return :taken(member)
   }
 
-  if @refusal(name, keys, member: none) is some(refusal) { refusal.to_answer() } else { :welcome }
+  if @refusal(name, keyed, member: none) is some(refusal) { refusal.to_answer() } else { :welcome }
 }
 
 fn Refusal.to_answer(take self) -> Answer {
@@ -173,7 +173,7 @@ pub fn Register.reserve(edit self, name: Str) {
   claim identical(self, Register { ..old self, reservations: @reservations })
   claim if (old self).is_reserved(name) { identical(self, old self) }
 
-  keys = @table.keys_of(name)
+  keys = @table.keyed(name).keys
   collides_with_member = @member_roll.has_any_key(keys)
   @reservations.add(name, keys, collides_with_member)
 }
@@ -271,13 +271,13 @@ pub spec fn Register.is_member(self, name: Str) -> Bool { @member_roll.has(name)
 
 pub spec fn Register.is_reserved(self, name: Str) -> Bool { @reservations.roll.has(name) }
 
-pub spec fn Register.is_blank(self, name: Str) -> Bool { @table.keys_of(name).first() == "" }
+pub spec fn Register.is_blank(self, name: Str) -> Bool { @table.keyed(name).typed_key() == "" }
 
 pub spec fn Register.hides(self, name: Str) -> Bool { @table.hides_any(name.char_list()) }
 
 // Some form of one name looks like some form of the other.
 pub spec fn Register.collides(self, one: Str, other: Str) -> Bool {
-  any key in @table.keys_of(one) { @table.keys_of(other).has(key) }
+  any key in @table.keyed(one).keys { @table.keyed(other).keys.has(key) }
 }
 
 pub spec fn Register.is_unlike_members(self, name: Str) -> Bool {
@@ -322,7 +322,7 @@ pub spec fn is_reported(report: [TurnedAway], name: Str) -> Bool {
 spec fn has_right_keys(roll: Roll, table: Table) -> Bool {
   every name: Text {
     if roll.keys_of(name) is some(keys) {
-      table.keys_of(name) returns _ and keys == table.keys_of(name)
+      table.keyed(name) returns _ and keys == table.keyed(name).keys
     }
   }
 }

@@ -61,9 +61,9 @@ pub fn Register.restyle(edit self, name: Str) -> Restyling {
   member = @find(name) else return :no_such_member
   if member == name { return :restyled(member) }
 
-  keys = @table.keys_of(name)
-  if @refusal(name, keys, member) is some(refusal) { return refusal.to_restyling() }
-  @member_roll.replace(member, name, keys)
+  keyed = @table.keyed(name)
+  if @refusal(name, keyed, member) is some(refusal) { return refusal.to_restyling() }
+  @member_roll.replace(member, name, keyed.keys)
   :restyled(member)
 }
 
