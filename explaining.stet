@@ -91,8 +91,8 @@ fn Table.first_piece_sizes(self, left: [Char], right: [Char], is_reordered: Bool
   claim is_reordered or @reduced(left[result.0..]) == @reduced(right[result.1..])
 
   if left.first() == right.first() { return (1, 1) }
-  if left.first() is some(c) and @form_size(c) == 0 { return (1, 0) }
-  if right.first() is some(c) and @form_size(c) == 0 { return (0, 1) }
+  if left.first() is some(c) and @skeleton_size(c) == 0 { return (1, 0) }
+  if right.first() is some(c) and @skeleton_size(c) == 0 { return (0, 1) }
   if is_reordered {
     @sizes_with_same_chars(left, right)
   } else {
@@ -107,17 +107,17 @@ fn Table.sizes_with_same_length(self, left: [Char], right: [Char]) -> (Size, Siz
   claim @reduced(left[..result.0]) == @reduced(right[..result.1])
   claim @reduced(left[result.0..]) == @reduced(right[result.1..])
 
-  var left_size: Size = 1, right_size: Size = 0, left_lead: Int = @form_size(left[0])
+  var left_size: Size = 1, right_size: Size = 0, left_lead: Int = @skeleton_size(left[0])
   while left_lead != 0 {
     invariant 1 <= left_size <= left.size and right_size <= right.size
     invariant left_lead == @reduced(left[..left_size]).size - @reduced(right[..right_size]).size
     decreases left.size - left_size + right.size - right_size
 
     if left_lead < 0 {
-      left_lead += @form_size(left[left_size])
+      left_lead += @skeleton_size(left[left_size])
       left_size += 1
     } else {
-      left_lead -= @form_size(right[right_size])
+      left_lead -= @skeleton_size(right[right_size])
       right_size += 1
     }
   }
@@ -158,6 +158,6 @@ fn Table.sizes_with_same_chars(self, left: [Char], right: [Char]) -> (Size, Size
   }
 }
 
-fn Table.form_size(self, c: Char) -> Size {
-  if @forms.get(c) is some(form) { form.size } else { 1 }
+fn Table.skeleton_size(self, c: Char) -> Size {
+  if @skeletons.get(c) is some(skeleton) { skeleton.size } else { 1 }
 }

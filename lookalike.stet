@@ -85,9 +85,9 @@ fn spelled_out(text: Str) -> Text {
   out
 }
 
-// Look-alike pairs, settled into one mapping from each character to its final form.
-pub type Table { forms: settling.Forms }
-  claim settling.is_settled(@forms) and settling.is_lowest(@forms)
+// Look-alike pairs, settled into one mapping from each character to its skeleton.
+pub type Table { skeletons: settling.Skeletons }
+  claim settling.is_settled(@skeletons) and settling.is_lowest(@skeletons)
 
 const default_max_expansion = 1_000
 
@@ -121,13 +121,13 @@ pub fn Table.new(pairs: [Pair], max_expansion: Size = default_max_expansion) -> 
 
   claim terminates
 
-  table = Table { forms: settling.settle(pairs, max_expansion) }
+  table = Table { skeletons: settling.settle(pairs, max_expansion) }
 
   // Settling uses one spelling of each character, so the others may disagree with it.
   for pair in pairs {
     if not table.clashes(pair.0, pair.1) {
-      proof settling.leads_to_reduced(pairs, table.forms, pair.0.char_list())
-      proof settling.leads_to_reduced(pairs, table.forms, pair.1.char_list())
+      proof settling.leads_to_reduced(pairs, table.skeletons, pair.0.char_list())
+      proof settling.leads_to_reduced(pairs, table.skeletons, pair.1.char_list())
       fail TableError.conflict(pair, (table.skeleton(pair.0), table.skeleton(pair.1)))
     }
   }
@@ -135,7 +135,7 @@ pub fn Table.new(pairs: [Pair], max_expansion: Size = default_max_expansion) -> 
   table
 }
 
-// Returns the form that a name shares with all that look like it. It's a key to compare or to
+// Returns the text that a name shares with all that look like it. It's a key to compare or to
 // store, and not something to show: "Bill" may become "Bi11". It's empty if the name has nothing
 // visible, and the caller should turn such a name away.
 pub fn Table.skeleton(self, name: Str) -> Text {
@@ -158,18 +158,20 @@ fn Table.reduce(self, chars: [Char]) -> List<Char> {
 
   var out = List<Char>()
   for c in chars {
-    if @forms.get(c) is some(form) { out.extend(form) } else { out.push(c) }
+    if @skeletons.get(c) is some(skeleton) { out.extend(skeleton) } else { out.push(c) }
   }
 
   out
 }
 
 // The characters of the skeleton of a name that has these. It's only for claims.
-pub spec fn Table.reduced(self, chars: [Char]) -> [Char] { settling.reduced(@forms, chars) }
+pub spec fn Table.reduced(self, chars: [Char]) -> [Char] { settling.reduced(@skeletons, chars) }
 
-// The pairs lead from each character to its form, and the two sides of each pair clash. So names
-// clash exactly when the pairs lead from one to the other, as `clash_needs_a_chain` shows.
-pub spec fn Table.is_right_for(self, pairs: [Pair]) -> Bool { settling.is_solution(pairs, @forms) }
+// The pairs lead from each character to its skeleton, and the two sides of each pair clash. So
+// names clash exactly when the pairs lead from one to the other, as `clash_needs_a_chain` shows.
+pub spec fn Table.is_right_for(self, pairs: [Pair]) -> Bool {
+  settling.is_solution(pairs, @skeletons)
+}
 
 // Each character stands for itself, or for no more than this many.
 pub spec fn Table.is_within(self, max_expansion: Int) -> Bool {

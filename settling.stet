@@ -1,9 +1,9 @@
 // Settles chains of look-alike pairs into one mapping.
 //
-// Characters that are paired with each other form a group, whose lowest code point leads it. Each
+// Characters that are paired with each other make a group, whose lowest code point leads it. Each
 // of the others is replaced by the leader, and the leader by a longer spelling if the group has
-// one. Following those replacements to their end gives each character's final form. Invisible
-// characters are taken out of the pairs first, and their form is empty.
+// one. Following those replacements to their end gives each character's skeleton. Invisible
+// characters are taken out of the pairs first, and their skeleton is empty.
 //
 // A parameter named `_pairs` is only there for claims, which tie each stage to the user's pairs.
 
@@ -13,72 +13,72 @@ import ./swaps { chars_of, is_invisible, leads_to }
 
 part proofs/settling, proofs/acceptance
 
-// The final form of each character that doesn't stand for itself.
-pub type Forms = Map<Char, List<Char>>
+// The skeleton of each character that doesn't stand for itself.
+pub type Skeletons = Map<Char, List<Char>>
 
-// No form has a character that would be replaced in its turn.
-pub spec fn is_settled(forms: Forms) -> Bool {
+// No skeleton has a character that would be replaced in its turn.
+pub spec fn is_settled(skeletons: Skeletons) -> Bool {
   every c: Char {
-    if forms.get(c) is some(form) {
-      every part in form { not forms.has(part) }
+    if skeletons.get(c) is some(skeleton) {
+      every part in skeleton { not skeletons.has(part) }
     }
   }
 }
 
 // A character that's replaced by just one is replaced by a lower one.
-pub spec fn is_lowest(forms: Forms) -> Bool {
+pub spec fn is_lowest(skeletons: Skeletons) -> Bool {
   every c: Char {
-    if forms.get(c) is some([single]) { single < c }
+    if skeletons.get(c) is some([single]) { single < c }
   }
 }
 
-pub spec fn is_within(forms: Forms, max_expansion: Int) -> Bool {
+pub spec fn is_within(skeletons: Skeletons, max_expansion: Int) -> Bool {
   every c: Char {
-    if forms.get(c) is some(form) { form.size <= max_expansion }
+    if skeletons.get(c) is some(skeleton) { skeleton.size <= max_expansion }
   }
 }
 
-pub spec fn reduced(forms: Forms, chars: [Char]) -> [Char] {
-  chars.flat_map(c => form_of(forms, c))
+pub spec fn reduced(skeletons: Skeletons, chars: [Char]) -> [Char] {
+  chars.flat_map(c => skeleton_of(skeletons, c))
 }
 
-pub spec fn form_of(forms: Forms, c: Char) -> List<Char> {
-  if forms.get(c) is some(form) { form } else { [c] }
+pub spec fn skeleton_of(skeletons: Skeletons, c: Char) -> List<Char> {
+  if skeletons.get(c) is some(skeleton) { skeleton } else { [c] }
 }
 
-// The pairs lead from each character to its form.
-pub spec fn follows_from(pairs: [Pair], forms: Forms) -> Bool {
+// The pairs lead from each character to its skeleton.
+pub spec fn follows_from(pairs: [Pair], skeletons: Skeletons) -> Bool {
   every c: Char {
-    if forms.get(c) is some(form) { leads_to(pairs, [c], form) }
+    if skeletons.get(c) is some(skeleton) { leads_to(pairs, [c], skeleton) }
   }
 }
 
 // The two sides of each pair reduce to the same text.
-pub spec fn satisfies(pairs: [Pair], forms: Forms) -> Bool {
+pub spec fn satisfies(pairs: [Pair], skeletons: Skeletons) -> Bool {
   every pair in pairs {
-    reduced(forms, pair.0.char_list()) == reduced(forms, pair.1.char_list())
+    reduced(skeletons, pair.0.char_list()) == reduced(skeletons, pair.1.char_list())
   }
 }
 
-pub spec fn hides_only_invisible(pairs: [Pair], forms: Forms) -> Bool {
+pub spec fn hides_only_invisible(pairs: [Pair], skeletons: Skeletons) -> Bool {
   every c: Char {
-    if forms.get(c) is some([]) { is_invisible(pairs, c) }
+    if skeletons.get(c) is some([]) { is_invisible(pairs, c) }
   }
 }
 
 // The mapping is final, and makes names clash exactly when the pairs lead from one to the other.
-pub spec fn is_solution(pairs: [Pair], forms: Forms) -> Bool {
-  is_settled(forms)
-    and follows_from(pairs, forms)
-    and satisfies(pairs, forms)
-    and hides_only_invisible(pairs, forms)
+pub spec fn is_solution(pairs: [Pair], skeletons: Skeletons) -> Bool {
+  is_settled(skeletons)
+    and follows_from(pairs, skeletons)
+    and satisfies(pairs, skeletons)
+    and hides_only_invisible(pairs, skeletons)
 }
 
 // Some mapping would do for these pairs, however it might be found.
 pub spec fn can_be_settled(pairs: [Pair], max_expansion: Int) -> Bool {
   opaque
-  any forms: Forms {
-    is_solution(pairs, forms) and is_within(forms, max_expansion)
+  any skeletons: Skeletons {
+    is_solution(pairs, skeletons) and is_within(skeletons, max_expansion)
   }
 }
 
@@ -87,13 +87,13 @@ type Mentions = Map<Char, List<Int>>
 
 type Sides { shorter: List<Char>, longer: List<Char> }
 
-// One step toward a character's final form.
+// One step toward a character's skeleton.
 type Replacement { from: Char, to: List<Char> }
 
 // The one step that's taken from each character that has any.
 type Steps = Map<Char, List<Char>>
 
-pub fn settle(pairs: [Pair], max_expansion: Size) -> Forms fails TableError {
+pub fn settle(pairs: [Pair], max_expansion: Size) -> Skeletons fails TableError {
   claim if succeeds {
     is_settled(result) and follows_from(pairs, result) and hides_only_invisible(pairs, result)
   }
@@ -113,9 +113,9 @@ pub fn settle(pairs: [Pair], max_expansion: Size) -> Forms fails TableError {
   invisible = invisible_chars(pairs)
   replacements = replacements_of(pairs, invisible)
   order = invisible.keys() + expansion_order(replacements, pairs)
-  forms = expand(first_steps(invisible, replacements), order, max_expansion, pairs)
-  proof any_solution_will_do(pairs, invisible, replacements, forms, max_expansion)
-  forms
+  skeletons = expand(first_steps(invisible, replacements), order, max_expansion, pairs)
+  proof any_solution_will_do(pairs, invisible, replacements, skeletons, max_expansion)
+  skeletons
 }
 
 // A character is invisible if it's paired with nothing, or with only invisible characters.
@@ -301,7 +301,7 @@ fn is_cycle(edges: [(Char, Char)], cycle: [Char]) -> Bool {
   not cycle.is_empty()
 }
 
-fn expand(steps: Steps, order: [Char], max_expansion: Size, _pairs: [Pair]) -> Forms
+fn expand(steps: Steps, order: [Char], max_expansion: Size, _pairs: [Pair]) -> Skeletons
     fails TableError {
   proved require follows_from(_pairs, steps)
     and is_lowest(steps)
@@ -317,49 +317,52 @@ fn expand(steps: Steps, order: [Char], max_expansion: Size, _pairs: [Pair]) -> F
     fails :too_long(c, limit) and limit == max_expansion and swaps.expands_past(_pairs, c, limit)
   }
 
-  var forms = Forms()
+  var skeletons = Skeletons()
   for replaced in order {
     invariant every c: Char {
-      if forms.get(c) is some(form) {
+      if skeletons.get(c) is some(skeleton) {
         steps.get(c) is some(step)
-          and step.size <= form.size
-          and every part in form { not steps.has(part) }
+          and step.size <= skeleton.size
+          and every part in skeleton { not steps.has(part) }
       }
     }
 
-    invariant follows_from(_pairs, forms) and is_lowest(forms) and is_within(forms, max_expansion)
+    invariant follows_from(_pairs, skeletons)
+      and is_lowest(skeletons)
+      and is_within(skeletons, max_expansion)
 
     step = steps.get(replaced) else continue
-    var form = List<Char>()
+    var skeleton = List<Char>()
     for at, c in step {
-      invariant every part in form { not steps.has(part) }
-      invariant leads_to(_pairs, [replaced], form + step[at..])
-      invariant at <= form.size <= max_expansion and if form is [single] { single <= step[0] }
+      invariant every part in skeleton { not steps.has(part) }
+      invariant leads_to(_pairs, [replaced], skeleton + step[at..])
+      invariant at <= skeleton.size <= max_expansion
+        and if skeleton is [single] { single <= step[0] }
 
-      proof if forms.get(c) is some(settled) {
-        swaps.inside(_pairs, [replaced], form, [c], settled, step[at + 1..])
+      proof if skeletons.get(c) is some(settled) {
+        swaps.inside(_pairs, [replaced], skeleton, [c], settled, step[at + 1..])
       }
 
       if steps.has(c) {
-        form.extend(forms.get(c) else panic("a character's parts are settled before it is"))
+        skeleton.extend(skeletons.get(c) else panic("a character's parts are settled before it is"))
       } else {
-        form.push(c)
+        skeleton.push(c)
       }
 
-      if form.size > max_expansion {
+      if skeleton.size > max_expansion {
         proof swaps.spelling_is_past(
           _pairs,
           replaced,
-          swaps.Spelling { chars: form + step[at + 1..] },
+          swaps.Spelling { chars: skeleton + step[at + 1..] },
           max_expansion,
         )
         fail TableError.too_long(replaced, max_expansion)
       }
     }
 
-    forms[replaced] = form
+    skeletons[replaced] = skeleton
   }
 
-  if not steps.all((c, _) => forms.has(c)) { panic("the order has each character with a step") }
-  forms
+  if not steps.all((c, _) => skeletons.has(c)) { panic("the order has each character with a step") }
+  skeletons
 }

@@ -5,14 +5,14 @@ part of settling
 
 // ### Cycles and long expansions
 
-// No spelling of a character is longer than its form in a solution, so it can't grow without end.
+// No spelling of a character is longer than its skeleton in a solution, so it can't grow forever.
 proof fn faults_are_fatal(pairs: [Pair], max_expansion: Int) {
   claim if max_expansion > 0 and can_be_settled(pairs, max_expansion) {
     (every c: Char { not swaps.expands_past(pairs, c, max_expansion) })
       and every cycle: List<Char> { not swaps.is_endless(pairs, cycle) }
   }
 
-  prove every solution: Forms {
+  prove every solution: Skeletons {
     if max_expansion > 0 and is_solution(pairs, solution) and is_within(solution, max_expansion) {
       (every c: Char { not swaps.expands_past(pairs, c, max_expansion) })
         and every cycle: List<Char> { not swaps.is_endless(pairs, cycle) }
@@ -28,9 +28,9 @@ proof fn faults_are_fatal(pairs: [Pair], max_expansion: Int) {
   }
 }
 
-spec fn weight(solution: Forms, c: Char) -> Int { form_of(solution, c).size }
+spec fn weight(solution: Skeletons, c: Char) -> Int { skeleton_of(solution, c).size }
 
-proof fn nothing_is_too_long(pairs: [Pair], solution: Forms, c: Char, limit: Int) {
+proof fn nothing_is_too_long(pairs: [Pair], solution: Skeletons, c: Char, limit: Int) {
   require is_solution(pairs, solution), is_within(solution, limit), limit > 0
   claim not swaps.expands_past(pairs, c, limit)
 
@@ -41,7 +41,7 @@ proof fn nothing_is_too_long(pairs: [Pair], solution: Forms, c: Char, limit: Int
   }
 }
 
-proof fn nothing_is_endless(pairs: [Pair], solution: Forms, cycle: [Char]) {
+proof fn nothing_is_endless(pairs: [Pair], solution: Skeletons, cycle: [Char]) {
   require is_solution(pairs, solution)
   claim not swaps.is_endless(pairs, cycle)
 
@@ -65,7 +65,7 @@ proof fn nothing_is_endless(pairs: [Pair], solution: Forms, cycle: [Char]) {
   }
 }
 
-proof fn weights_fall(solution: Forms, cycle: [Char], from: Int, to: Int) {
+proof fn weights_fall(solution: Skeletons, cycle: [Char], from: Int, to: Int) {
   require 0 <= from <= to < cycle.size
   require every at, c in cycle {
     weight(solution, swaps.next_in(cycle, at)) <= weight(solution, c)
@@ -77,7 +77,7 @@ proof fn weights_fall(solution: Forms, cycle: [Char], from: Int, to: Int) {
   if from < to { weights_fall(solution, cycle, from, to - 1) }
 }
 
-proof fn part_is_lighter(pairs: [Pair], solution: Forms, c: Char, part: Char, least_size: Int) {
+proof fn part_is_lighter(pairs: [Pair], solution: Skeletons, c: Char, part: Char, least_size: Int) {
   require is_solution(pairs, solution)
   claim if swaps.is_spelled_with(pairs, c, part, least_size) {
     weight(solution, part) + least_size - 1 <= weight(solution, c)
@@ -92,7 +92,7 @@ proof fn part_is_lighter(pairs: [Pair], solution: Forms, c: Char, part: Char, le
   }
 }
 
-proof fn spelling_fits(pairs: [Pair], solution: Forms, c: Char, chars: [Char]) {
+proof fn spelling_fits(pairs: [Pair], solution: Skeletons, c: Char, chars: [Char]) {
   require is_solution(pairs, solution), swaps.is_spelling(pairs, c, chars)
   claim chars.size <= weight(solution, c)
   claim every part in chars {
@@ -103,7 +103,7 @@ proof fn spelling_fits(pairs: [Pair], solution: Forms, c: Char, chars: [Char]) {
   weights_add_up(solution, chars)
 }
 
-proof fn weights_add_up(solution: Forms, chars: [Char]) {
+proof fn weights_add_up(solution: Skeletons, chars: [Char]) {
   require every c in chars { weight(solution, c) > 0 }
   claim chars.size <= reduced(solution, chars).size
   claim every c in chars {
@@ -190,27 +190,29 @@ spec fn is_final(invisible: Set<Char>, replacements: [Replacement], c: Char) -> 
   not invisible.has(c) and not is_replaced(replacements, c)
 }
 
-// It doesn't matter which spellings the code chose. Its forms are those of any solution, with each
-// character changed to its leader, so they agree on every pair if the solution's do.
+// It doesn't matter which spellings the code chose. Its skeletons are those of any solution, with
+// each character changed to its leader, so they agree on every pair if the solution's do.
 proof fn any_solution_will_do(
   pairs: [Pair],
   invisible: Set<Char>,
   replacements: [Replacement],
-  forms: Forms,
+  skeletons: Skeletons,
   max_expansion: Int,
 ) {
-  require is_ready(pairs, invisible, replacements), is_settled(forms), follows_from(pairs, forms)
-  require every c: Char { forms.has(c) or is_final(invisible, replacements, c) }
-  claim if can_be_settled(pairs, max_expansion) { satisfies(pairs, forms) }
+  require is_ready(pairs, invisible, replacements),
+    is_settled(skeletons),
+    follows_from(pairs, skeletons)
+  require every c: Char { skeletons.has(c) or is_final(invisible, replacements, c) }
+  claim if can_be_settled(pairs, max_expansion) { satisfies(pairs, skeletons) }
 
-  prove every solution: Forms {
-    if is_solution(pairs, solution) { satisfies(pairs, forms) }
+  prove every solution: Skeletons {
+    if is_solution(pairs, solution) { satisfies(pairs, skeletons) }
   } by {
     prove every pair in pairs {
-      reduced(forms, pair.0.char_list()) == reduced(forms, pair.1.char_list())
+      reduced(skeletons, pair.0.char_list()) == reduced(skeletons, pair.1.char_list())
     } by {
-      reduced_is_renamed(pairs, invisible, replacements, solution, forms, pair.0.char_list())
-      reduced_is_renamed(pairs, invisible, replacements, solution, forms, pair.1.char_list())
+      reduced_is_renamed(pairs, invisible, replacements, solution, skeletons, pair.0.char_list())
+      reduced_is_renamed(pairs, invisible, replacements, solution, skeletons, pair.1.char_list())
     }
   }
 }
@@ -219,30 +221,30 @@ proof fn reduced_is_renamed(
   pairs: [Pair],
   invisible: Set<Char>,
   replacements: [Replacement],
-  solution: Forms,
-  forms: Forms,
+  solution: Skeletons,
+  skeletons: Skeletons,
   text: [Char],
 ) {
   require is_ready(pairs, invisible, replacements), is_solution(pairs, solution)
-  require is_settled(forms), follows_from(pairs, forms)
-  require every c: Char { forms.has(c) or is_final(invisible, replacements, c) }
-  claim reduced(forms, text) == reduced(solution, text).map(c => leader_in(replacements, c))
+  require is_settled(skeletons), follows_from(pairs, skeletons)
+  require every c: Char { skeletons.has(c) or is_final(invisible, replacements, c) }
+  claim reduced(skeletons, text) == reduced(solution, text).map(c => leader_in(replacements, c))
 
-  leads_to_reduced(pairs, forms, text)
-  clash_is_chain(pairs, solution, text, reduced(forms, text))
-  final_text_is_renamed(pairs, invisible, replacements, solution, reduced(forms, text))
+  leads_to_reduced(pairs, skeletons, text)
+  clash_is_chain(pairs, solution, text, reduced(skeletons, text))
+  final_text_is_renamed(pairs, invisible, replacements, solution, reduced(skeletons, text))
 }
 
-pub proof fn nothing_is_left(forms: Forms, text: [Char]) {
-  require is_settled(forms)
-  claim every c in reduced(forms, text) { not forms.has(c) }
+pub proof fn nothing_is_left(skeletons: Skeletons, text: [Char]) {
+  require is_settled(skeletons)
+  claim every c in reduced(skeletons, text) { not skeletons.has(c) }
 }
 
 proof fn final_text_is_renamed(
   pairs: [Pair],
   invisible: Set<Char>,
   replacements: [Replacement],
-  solution: Forms,
+  solution: Skeletons,
   text: [Char],
 ) {
   require is_ready(pairs, invisible, replacements), is_solution(pairs, solution)
@@ -265,18 +267,18 @@ spec fn is_led_by(
   without(invisible, text) is [c] and leader_in(replacements, c) == leader
 }
 
-// No chain leads out of the group of a character that isn't replaced, so its form is in that group.
+// No chain leads out of the group of a character that isn't replaced, so its skeleton is in it.
 proof fn final_char_is_renamed(
   pairs: [Pair],
   invisible: Set<Char>,
   replacements: [Replacement],
-  solution: Forms,
+  solution: Skeletons,
   c: Char,
 ) {
   require is_ready(pairs, invisible, replacements),
     is_solution(pairs, solution),
     is_final(invisible, replacements, c)
-  claim form_of(solution, c) is [single] and leader_in(replacements, single) == c
+  claim skeleton_of(solution, c) is [single] and leader_in(replacements, single) == c
 
   hides_the_invisible(pairs, invisible, solution)
   prove every swap: swaps.Swap {
@@ -290,12 +292,12 @@ proof fn final_char_is_renamed(
     vanishes_alike(invisible, solution, swap.swapped)
   }
 
-  form = form_of(solution, c)
-  swaps.keeps(pairs, [c], form, text => is_led_by(invisible, replacements, text, c))
-  prove every part in form { not invisible.has(part) }
+  skeleton = skeleton_of(solution, c)
+  swaps.keeps(pairs, [c], skeleton, text => is_led_by(invisible, replacements, text, c))
+  prove every part in skeleton { not invisible.has(part) }
 }
 
-proof fn hides_the_invisible(pairs: [Pair], invisible: Set<Char>, solution: Forms) {
+proof fn hides_the_invisible(pairs: [Pair], invisible: Set<Char>, solution: Skeletons) {
   require all_vanish(pairs, invisible),
     are_the_invisible(pairs, invisible),
     is_solution(pairs, solution)
@@ -304,7 +306,7 @@ proof fn hides_the_invisible(pairs: [Pair], invisible: Set<Char>, solution: Form
   }
 }
 
-proof fn vanishes_alike(invisible: Set<Char>, solution: Forms, text: [Char]) {
+proof fn vanishes_alike(invisible: Set<Char>, solution: Skeletons, text: [Char]) {
   require every c: Char { invisible.has(c) == (weight(solution, c) == 0) }
   claim (without(invisible, text).size == 0) == (reduced(solution, text).size == 0)
 }

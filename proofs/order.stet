@@ -15,20 +15,20 @@ pub proof fn order_is_ignored(pairs: [Pair], shuffled: [Pair], max_expansion: Si
 
   if Table.new(pairs, max_expansion) returns one
       and Table.new(shuffled, max_expansion) returns other {
-    solves_alike(pairs, shuffled, one.forms)
+    solves_alike(pairs, shuffled, one.skeletons)
     only_one_skeleton(shuffled, one, other, name.char_list())
   }
 }
 
-proof fn solves_alike(pairs: [Pair], shuffled: [Pair], forms: settling.Forms) {
+proof fn solves_alike(pairs: [Pair], shuffled: [Pair], skeletons: settling.Skeletons) {
   require swaps.are_among(pairs, shuffled), swaps.are_among(shuffled, pairs)
-  require settling.is_solution(pairs, forms)
-  claim settling.is_solution(shuffled, forms)
+  require settling.is_solution(pairs, skeletons)
+  claim settling.is_solution(shuffled, skeletons)
 
   prove every c: Char {
-    if forms.get(c) is some(form) { leads_to(shuffled, [c], form) }
+    if skeletons.get(c) is some(skeleton) { leads_to(shuffled, [c], skeleton) }
   } by {
-    swaps.more_pairs_lead(pairs, shuffled, [c], settling.form_of(forms, c))
+    swaps.more_pairs_lead(pairs, shuffled, [c], settling.skeleton_of(skeletons, c))
   }
 
   prove every c: Char {
@@ -52,12 +52,12 @@ proof fn no_worse_than_another(pairs: [Pair], one: Table, other: Table, chars: [
   claim is_no_worse(one.reduced(chars), other.reduced(chars))
 
   spelling = other.reduced(chars)
-  settling.leads_to_reduced(pairs, other.forms, chars)
+  settling.leads_to_reduced(pairs, other.skeletons, chars)
 
   // The other table leaves nothing to replace, so nothing in its skeleton is invisible.
-  settling.nothing_is_left(other.forms, chars)
+  settling.nothing_is_left(other.skeletons, chars)
   prove every c in spelling { one.reduced([c]) != [] } by {
-    settling.clash_is_chain(pairs, other.forms, [c], [])
+    settling.clash_is_chain(pairs, other.skeletons, [c], [])
   }
 
   reduced_is_no_worse(one, spelling)

@@ -2,25 +2,28 @@
 
 part of settling
 
-pub proof fn clash_is_chain(pairs: [Pair], forms: Forms, left: [Char], right: [Char]) {
-  require follows_from(pairs, forms), satisfies(pairs, forms)
-  claim (reduced(forms, left) == reduced(forms, right)) == leads_to(pairs, left, right)
+pub proof fn clash_is_chain(pairs: [Pair], skeletons: Skeletons, left: [Char], right: [Char]) {
+  require follows_from(pairs, skeletons), satisfies(pairs, skeletons)
+  claim (reduced(skeletons, left) == reduced(skeletons, right)) == leads_to(pairs, left, right)
 
-  if leads_to(pairs, left, right) { swaps.keeps_form(pairs, left, right, c => form_of(forms, c)) }
-  if reduced(forms, left) == reduced(forms, right) {
+  if leads_to(pairs, left, right) {
+    swaps.keeps_skeleton(pairs, left, right, c => skeleton_of(skeletons, c))
+  }
+
+  if reduced(skeletons, left) == reduced(skeletons, right) {
     // The chain goes from one name to the skeleton, and from there back to the other.
-    leads_to_reduced(pairs, forms, left)
-    leads_to_reduced(pairs, forms, right)
-    swaps.backward(pairs, right, reduced(forms, right))
-    swaps.onward(pairs, left, reduced(forms, left), right)
+    leads_to_reduced(pairs, skeletons, left)
+    leads_to_reduced(pairs, skeletons, right)
+    swaps.backward(pairs, right, reduced(skeletons, right))
+    swaps.onward(pairs, left, reduced(skeletons, left), right)
   }
 }
 
-pub proof fn leads_to_reduced(pairs: [Pair], forms: Forms, text: [Char]) {
-  require follows_from(pairs, forms)
-  claim leads_to(pairs, text, reduced(forms, text))
+pub proof fn leads_to_reduced(pairs: [Pair], skeletons: Skeletons, text: [Char]) {
+  require follows_from(pairs, skeletons)
+  claim leads_to(pairs, text, reduced(skeletons, text))
 
-  swaps.each_in_turn(pairs, text, c => form_of(forms, c))
+  swaps.each_in_turn(pairs, text, c => skeleton_of(skeletons, c))
 }
 
 // ### Invisible characters

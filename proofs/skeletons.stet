@@ -33,7 +33,7 @@ pub proof fn clash_needs_a_chain(pairs: [Pair], max_expansion: Size, left: Str, 
   }
 
   if Table.new(pairs, max_expansion) returns table {
-    settling.clash_is_chain(pairs, table.forms, left.char_list(), right.char_list())
+    settling.clash_is_chain(pairs, table.skeletons, left.char_list(), right.char_list())
   }
 }
 
@@ -73,7 +73,7 @@ pub proof fn nothing_expands_forever(
   same_chars(table.skeleton(after), "")
 }
 
-// A table is settled, so no character that's left after reducing has a form to replace it.
+// A table is settled, so no character that's left after reducing would be replaced.
 proof fn reduced_is_final(table: Table, chars: [Char]) {
   claim table.reduced(table.reduced(chars)) == table.reduced(chars)
 }

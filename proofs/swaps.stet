@@ -50,29 +50,34 @@ pub proof fn backward(pairs: [Pair], from: [Char], to: [Char]) {
   }
 }
 
-// If each character leads to its form, so does a whole text.
-pub proof fn each_in_turn(pairs: [Pair], text: [Char], form_of: fn(Char) -> List<Char>) {
-  require every c in text { leads_to(pairs, [c], form_of(c)) }
-  claim leads_to(pairs, text, text.flat_map(form_of))
+// If each character leads to its skeleton, so does a whole text.
+pub proof fn each_in_turn(pairs: [Pair], text: [Char], skeleton_of: fn(Char) -> List<Char>) {
+  require every c in text { leads_to(pairs, [c], skeleton_of(c)) }
+  claim leads_to(pairs, text, text.flat_map(skeleton_of))
 
   if text.last() is some(c) {
     rest = text[..text.size - 1]
-    each_in_turn(pairs, rest, form_of)
-    inside(pairs, text, [], rest, rest.flat_map(form_of), [c])
-    inside(pairs, text, rest.flat_map(form_of), [c], form_of(c), [])
+    each_in_turn(pairs, rest, skeleton_of)
+    inside(pairs, text, [], rest, rest.flat_map(skeleton_of), [c])
+    inside(pairs, text, rest.flat_map(skeleton_of), [c], skeleton_of(c), [])
   }
 }
 
-// If no one pair can be told apart by its characters' forms, nor can the two ends of a chain.
-pub proof fn keeps_form(pairs: [Pair], from: [Char], to: [Char], form_of: fn(Char) -> List<Char>) {
+// If no one pair can be told apart by its characters' skeletons, nor can the two ends of a chain.
+pub proof fn keeps_skeleton(
+  pairs: [Pair],
+  from: [Char],
+  to: [Char],
+  skeleton_of: fn(Char) -> List<Char>,
+) {
   require every pair in pairs {
-    pair.0.char_list().flat_map(form_of) == pair.1.char_list().flat_map(form_of)
+    pair.0.char_list().flat_map(skeleton_of) == pair.1.char_list().flat_map(skeleton_of)
   }
 
   require leads_to(pairs, from, to)
-  claim from.flat_map(form_of) == to.flat_map(form_of)
+  claim from.flat_map(skeleton_of) == to.flat_map(skeleton_of)
 
-  keeps(pairs, from, to, text => text.flat_map(form_of) == from.flat_map(form_of))
+  keeps(pairs, from, to, text => text.flat_map(skeleton_of) == from.flat_map(skeleton_of))
 }
 
 // What no one swap can make false holds at the end of a chain, if it does at the start.
