@@ -227,7 +227,7 @@ These are proved for a table, and not for a register. That no swap gets past a r
 
 **Building a table**
 - It always ends. In a table that's accepted, no name clashes with itself plus visible text, so pairs that would expand forever are never accepted. No character is replaced by more than `max_expansion`.
-- Pairs are refused only if they can't be settled. That means that no mapping could give the clashes above, keep within `max_expansion` and hide only invisible characters, as NOTES.md defines those. So the order of the pairs doesn't decide whether they're accepted. Neither is proved for a `max_expansion` of 0.
+- Pairs are refused only if they can't be settled. That means that no mapping could give the clashes above, keep within `max_expansion` and delete only invisible characters, as NOTES.md defines those. So the order of the pairs doesn't decide whether they're accepted. Neither is proved for a `max_expansion` of 0.
 - In `:expands_forever`, your pairs lead from each character to visible text that has the next, and at least once to more than that. In `:too_long`, they lead from the character to more visible text than the limit. In `:conflict`, the pair is one of yours, the two texts differ, and your pairs lead from each side to its text.
 
 **Scripts**

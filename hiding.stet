@@ -24,7 +24,7 @@ fn Table.first_hidden(self, name: Str) -> Hidden? {
     invariant every earlier in 0..index { not @is_hidden(chars, earlier) }
 
     is_outer_space = c.is_space() and not (first_shown < index < last_shown)
-    if changes_direction(c) or ((is_unseen(c) or is_outer_space) and not @is_invisible(c)) {
+    if changes_direction(c) or ((is_unseen(c) or is_outer_space) and not @has_empty_key(c)) {
       return Hidden { at, char: c }
     }
 
@@ -44,24 +44,26 @@ fn is_unseen(c: Char) -> Bool {
   unicode.category(c) is :control or unicode.is_default_ignorable(c)
 }
 
-// The character's key is empty.
-fn Table.is_invisible(self, c: Char) -> Bool { @key(unicode.nfd("{c}")).is_empty() }
+// This is what it means for a character to be invisible to a register. Each character of its NFD is
+// then invisible by the register's pairs, as `swaps.is_invisible` defines that, since those are the
+// characters that a table deletes.
+fn Table.has_empty_key(self, c: Char) -> Bool { @key(unicode.nfd("{c}")).is_empty() }
 
-fn Table.is_padding(self, c: Char) -> Bool { c.is_space() or @is_invisible(c) }
+fn Table.is_padding(self, c: Char) -> Bool { c.is_space() or @has_empty_key(c) }
 
 pub spec fn Table.is_hidden(self, chars: [Char], index: Int) -> Bool {
   c = chars.get(index) else return false
   changes_direction(c)
-    or (not @is_invisible(c) and (is_unseen(c) or (c.is_space() and @is_at_end(chars, index))))
+    or (not @has_empty_key(c) and (is_unseen(c) or (c.is_space() and @is_at_end(chars, index))))
 }
 
 // Only white space and invisible characters lie between this character and one end or the other.
 pub spec fn Table.is_at_end(self, chars: [Char], index: Int) -> Bool {
   (every before in 0..chars.size {
-    if before < index { chars[before].is_space() or @is_invisible(chars[before]) }
+    if before < index { chars[before].is_space() or @has_empty_key(chars[before]) }
   })
     or every after in 0..chars.size {
-      if after > index { chars[after].is_space() or @is_invisible(chars[after]) }
+      if after > index { chars[after].is_space() or @has_empty_key(chars[after]) }
     }
 }
 

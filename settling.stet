@@ -60,7 +60,7 @@ pub spec fn satisfies(pairs: [Pair], skeletons: Skeletons) -> Bool {
   }
 }
 
-pub spec fn hides_only_invisible(pairs: [Pair], skeletons: Skeletons) -> Bool {
+pub spec fn deletes_only_invisible(pairs: [Pair], skeletons: Skeletons) -> Bool {
   every c: Char {
     if skeletons.get(c) is some([]) { is_invisible(pairs, c) }
   }
@@ -71,7 +71,7 @@ pub spec fn is_solution(pairs: [Pair], skeletons: Skeletons) -> Bool {
   is_settled(skeletons)
     and follows_from(pairs, skeletons)
     and satisfies(pairs, skeletons)
-    and hides_only_invisible(pairs, skeletons)
+    and deletes_only_invisible(pairs, skeletons)
 }
 
 // Some mapping would do for these pairs, however it might be found.
@@ -95,7 +95,7 @@ type Steps = Map<Char, List<Char>>
 
 pub fn settle(pairs: [Pair], max_expansion: Size) -> Skeletons fails TableError {
   claim if succeeds {
-    is_settled(result) and follows_from(pairs, result) and hides_only_invisible(pairs, result)
+    is_settled(result) and follows_from(pairs, result) and deletes_only_invisible(pairs, result)
   }
 
   claim if succeeds { is_lowest(result) and is_within(result, max_expansion) }
@@ -308,7 +308,7 @@ fn expand(steps: Steps, order: [Char], max_expansion: Size, _pairs: [Pair]) -> S
     and has_visible_parts(_pairs, steps)
   claim if succeeds { is_settled(result) and follows_from(_pairs, result) }
   claim if succeeds { is_lowest(result) and is_within(result, max_expansion) }
-  claim if succeeds { hides_only_invisible(_pairs, result) }
+  claim if succeeds { deletes_only_invisible(_pairs, result) }
   claim if succeeds {
     every c: Char { result.has(c) == steps.has(c) }
   }

@@ -37,6 +37,7 @@ pub spec fn are_among(pairs: [Pair], others: [Pair]) -> Bool {
 
 // A character is invisible if it's the only one in a pair, apart from others that are invisible.
 // That has to start somewhere, so it's invisible only if every set that obeys this rule has it.
+// A register doesn't keep its pairs, so it finds these by `Table.has_empty_key`.
 pub spec fn is_invisible(pairs: [Pair], c: Char) -> Bool {
   opaque
   every chars: Set<Char> {

@@ -280,7 +280,7 @@ proof fn final_char_is_renamed(
     is_final(invisible, replacements, c)
   claim skeleton_of(solution, c) is [single] and leader_in(replacements, single) == c
 
-  hides_the_invisible(pairs, invisible, solution)
+  deletes_the_invisible(pairs, invisible, solution)
   prove every swap: swaps.Swap {
     if swaps.are_paired(pairs, swap.part, swap.swapped)
         and is_led_by(invisible, replacements, swap.before + swap.part + swap.after, c) {
@@ -297,7 +297,7 @@ proof fn final_char_is_renamed(
   prove every part in skeleton { not invisible.has(part) }
 }
 
-proof fn hides_the_invisible(pairs: [Pair], invisible: Set<Char>, solution: Skeletons) {
+proof fn deletes_the_invisible(pairs: [Pair], invisible: Set<Char>, solution: Skeletons) {
   require all_vanish(pairs, invisible),
     are_the_invisible(pairs, invisible),
     is_solution(pairs, solution)

@@ -34,7 +34,7 @@ proof fn solves_alike(pairs: [Pair], shuffled: [Pair], skeletons: settling.Skele
   prove every c: Char {
     if swaps.is_invisible(pairs, c) { swaps.is_invisible(shuffled, c) }
   } by {
-    swaps.more_pairs_hide(pairs, shuffled, c)
+    swaps.more_pairs_keep_invisible(pairs, shuffled, c)
   }
 }
 

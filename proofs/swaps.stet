@@ -117,7 +117,7 @@ pub proof fn more_pairs_lead(pairs: [Pair], more: [Pair], from: [Char], to: [Cha
   keeps(pairs, from, to, text => leads_to(more, from, text))
 }
 
-pub proof fn more_pairs_hide(pairs: [Pair], more: [Pair], c: Char) {
+pub proof fn more_pairs_keep_invisible(pairs: [Pair], more: [Pair], c: Char) {
   require are_among(pairs, more), is_invisible(pairs, c)
   claim is_invisible(more, c)
 }

@@ -33,11 +33,11 @@ table Accent | text: Str | class: Int {
 
 test "if accents are paired only within their class or with nothing, no swap changes a key" (
   links: [(Accent, Accent); 3],
-  hidden: Accent?,
+  ignored: Accent?,
   accents: [Accent; 4],
 ) {
   var pairs: List<Pair> = [("\u{200b}", ""), ("e", "\u{435}")]
-  if hidden is some(accent) { pairs.push((accent.text, "")) }
+  if ignored is some(accent) { pairs.push((accent.text, "")) }
   for (one, other) in links {
     if one.class == other.class { pairs.push((one.text, other.text)) }
   }
