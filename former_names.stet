@@ -13,3 +13,5 @@ pub spec fn Register.is_due_to(self, member: Str, name: Str, restyling: Restylin
 pub spec fn Register.is_unlike_others(self, member: Str, name: Str) -> Bool {
   @has_no_rival(member, name)
 }
+
+pub spec fn size_in_bytes(chars: [Char]) -> Int { chars.sum(c => c.utf8_size()) }

@@ -19,10 +19,10 @@ fn Table.first_hidden(self, name: Str) -> Hidden? {
   last_shown = chars.find_last_where(c => not @is_padding(c)) else -1
   var at: Size = 0
   for index, c in chars {
-    // `at` is this character's place, and nothing before it is hidden.
-    invariant at == size_in_bytes(chars[..index])
+    // Nothing before this character is hidden.
     invariant every earlier in 0..index { not @is_hidden(chars, earlier) }
 
+    proof next_char(name, at, chars[index..])
     is_outer_space = c.is_space() and not (first_shown < index < last_shown)
     if changes_direction(c) or ((is_unseen(c) or is_outer_space) and not @has_empty_key(c)) {
       return Hidden { at, char: c }
@@ -73,13 +73,10 @@ pub spec fn Table.hides_any(self, chars: [Char]) -> Bool {
 
 // The name hides this character at this place, and none before it.
 pub spec fn Table.is_first_hidden(self, name: Str, hidden: Hidden) -> Bool {
+  if not is_char_at(name, hidden.at, hidden.char) { return false }
   chars = name.char_list()
-  any index, c in chars {
-    c == hidden.char
-      and hidden.at == size_in_bytes(chars[..index])
-      and @is_hidden(chars, index)
-      and every earlier in 0..index { not @is_hidden(chars, earlier) }
-  }
+  index = chars.size - utf8_chars(name.bytes[hidden.at..]).size
+  chars.get(index) == hidden.char
+    and @is_hidden(chars, index)
+    and every earlier in 0..index { not @is_hidden(chars, earlier) }
 }
-
-pub spec fn size_in_bytes(chars: [Char]) -> Int { chars.sum(c => c.utf8_size()) }

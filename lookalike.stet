@@ -22,6 +22,7 @@ import ./swaps { leads_to }
 
 part explaining
 part scripts
+part places
 part strays
 part accents
 part forms

@@ -59,11 +59,6 @@ pub spec fn Scripts.is_stray(self, c: Char, expected: [Text]) -> Bool {
   not @is_neutral(c) and not expected.has(@script_of(c))
 }
 
-// The name can be cut `at` bytes from its start, and this character comes next.
-pub spec fn is_char_at(name: Str, at: Int, c: Char) -> Bool {
-  name.bytes.is_boundary(at) and utf8_chars(name.bytes[at..]).first() == Int(c)
-}
-
 // These are scripts of the name that may be used together, and no other choice leaves fewer strays.
 pub spec fn Scripts.is_likeliest(self, expected: [Text], chars: [Char]) -> Bool {
   @may_be_expected(expected, chars)

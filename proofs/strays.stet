@@ -1,13 +1,6 @@
-// Why a stray's place is right, and why the choice with the highest count has the fewest strays.
+// Why the choice with the highest count has the fewest strays.
 
 part of lookalike
-
-proof fn next_char(name: Str, at: Int, rest: [Char]) {
-  require name.bytes.is_boundary(at), rest.size > 0
-  require utf8_chars(name.bytes[at..]) == rest.map(c => Int(c))
-  claim is_char_at(name, at, rest[0]) and name.bytes.is_boundary(at + rest[0].utf8_size())
-  claim utf8_chars(name.bytes[at + rest[0].utf8_size()..]) == rest[1..].map(c => Int(c))
-}
 
 spec fn Scripts.are_counts_of(self, counts: Map<Text, Int>, chars: [Char]) -> Bool {
   every script: Text {
