@@ -1,4 +1,5 @@
 import random
+import ./tests/pieces { expect_smallest_pieces, short_look_alikes, sides }
 
 fn sample_table() -> Table {
   Table.new([("rn", "m"), ("I", "l"), ("l", "1"), ("0", "O"), ("\u{200b}", "")])
@@ -26,10 +27,6 @@ test "a collision is put into words" {
   expect "{dotless}" == `"maid" (both can be written "MAID")`
 }
 
-fn sides(left: Str, right: Str) -> List<(Text, Text)>? {
-  sample_table().collision_of(left, right)?.pieces.map(piece => (piece.left, piece.right))
-}
-
 test "accents that have to be put in order share a piece, and the rest is cut as usual" {
   collision = sample_table().collision_of("e\u{301}\u{200b}\u{323}", "e\u{323}\u{301}")
   expect collision?.pieces == [
@@ -37,7 +34,9 @@ test "accents that have to be put in order share a piece, and the rest is cut as
     Piece { left: "\u{301}\u{200b}\u{323}", right: "\u{323}\u{301}", skeleton: "\u{323}\u{301}" },
   ]
 
-  expect sides("m\u{327}\u{301}\u{200b}\u{323}\u{200b}I", "rn\u{327}\u{323}\u{301}l") == [
+  longer = sample_table()
+    .collision_of("m\u{327}\u{301}\u{200b}\u{323}\u{200b}I", "rn\u{327}\u{323}\u{301}l")
+  expect sides(longer?.pieces else []) == [
     ("m", "rn"),
     ("\u{327}", "\u{327}"),
     ("\u{301}\u{200b}\u{323}", "\u{323}\u{301}"),
@@ -49,54 +48,20 @@ test "accents that have to be put in order share a piece, and the rest is cut as
 // Here "q" brings an accent of its own, and two accents of different classes are paired.
 test "the pieces join up, look alike and are smallest, for any two short names with accents" {
   table = Table.new([("_", ""), ("q", "e\u{301}"), ("\u{326}", "\u{327}")])
-  letters = ["e", "q", "_", "\u{301}", "\u{323}", "\u{326}", "\u{327}"]
-  var names: List<Text> = [""], reordered = 0
-  for _ in 0..4 {
-    names = [""] + names.flat_map(name => letters.map(c => name + c))
-  }
-
-  names.retain(name => name == unicode.nfd(name))
-
-  for _, group in names.group_by(name => table.key(name)) {
-    for left in group {
-      for right in group {
-        collision = table.collision_of(left, right) else panic("the names collide")
-        pieces = collision.pieces
-        expect collision.forms == (left, right)
-        if table.clashes(left, right) {
-          expect pieces == table.explain(left, right)
-          continue
-        }
-
-        reordered += 1
-        expect pieces.map(piece => piece.left).join("") == left
-        expect pieces.map(piece => piece.right).join("") == right
-        for piece in pieces {
-          expect table.key(piece.left) == piece.skeleton
-            and table.key(piece.right) == piece.skeleton
-          expect is_smallest(table, piece)
-        }
-      }
+  letters = "eq_\u{301}\u{323}\u{326}\u{327}"
+  var reordered = 0
+  for (left, right) in short_look_alikes(letters, name => table.key(name)) {
+    collision = table.collision_of(left, right) else panic("the names collide")
+    expect collision.forms == (left, right)
+    if table.clashes(left, right) {
+      expect collision.pieces == table.explain(left, right)
+    } else {
+      expect_smallest_pieces(left, right, collision.pieces, name => table.key(name))
+      reordered += 1
     }
   }
 
   expect reordered > 1_000
-}
-
-fn is_smallest(table: Table, piece: Piece) -> Bool {
-  lefts = piece.left.char_list()
-  rights = piece.right.char_list()
-  if lefts == rights { return lefts.size == 1 }
-  var cuts = 0
-  for i in 0..=lefts.size {
-    for j in 0..=rights.size {
-      if table.key(Text.from_chars(lefts[..i])) == table.key(Text.from_chars(rights[..j])) {
-        cuts += 1
-      }
-    }
-  }
-
-  cuts == 2  // One is before the piece, and one after it.
 }
 
 // Their combining classes are 1, 30, 202, 220, 220, 230, 230 and 240.
