@@ -1,17 +1,7 @@
 import lookalike { Answer, Mixing, Pair, Piece, Register, Stray, Table, TableError }
 import unicode
-import ./sample { register_of, restored, usual_pairs, usual_scripts }
-
-// Each member that the answer has a look-alike of, and then the two forms that matched.
-fn matches(answer: Answer) -> List<(Text, Text, Text)> {
-  :looks_like(collisions) = answer else return []
-  collisions.map(collision => (collision.name, collision.forms.0, collision.forms.1))
-}
-
-fn pieces(answer: Answer) -> List<Piece> {
-  :looks_like([collision]) = answer else panic("the name looks like one member")
-  collision.pieces
-}
+import ./pieces { sides }
+import ./sample { matches, pieces_of, register_of, restored, summary, usual_pairs, usual_scripts }
 
 test "a register sees through capitals" {
   var register = register_of(["paypal"])
@@ -19,8 +9,8 @@ test "a register sees through capitals" {
   expect matches(register.sign_up("paypaI")) == [("paypal", "paypaI", "paypal")]
   answer = register.sign_up("PaypaI")
   expect matches(answer) == [("paypal", "PaypaI", "Paypal")]
-  expect pieces(answer).size == 6
-  expect pieces(answer).last() == Piece { left: "I", right: "l", skeleton: "1" }
+  expect pieces_of(answer).size == 6
+  expect pieces_of(answer).last() == Piece { left: "I", right: "l", skeleton: "1" }
   expect register.sign_up("google") == :welcome
   expect matches(register.sign_up("g00gle")) == [("google", "G00GLE", "GOOGLE")]
   expect register.ask("PayPaI") == :welcome
@@ -113,7 +103,7 @@ test "an invisible character between two accents is explained" {
   disguise = "e\u{301}\u{200b}\u{323}x"
   answer = register.sign_up(disguise)
   expect matches(answer) == [("e\u{323}\u{301}x", disguise, "e\u{323}\u{301}x")]
-  expect pieces(answer).map(piece => (piece.left, piece.right))
+  expect sides(pieces_of(answer))
     == [("e", "e"), ("\u{301}\u{200b}\u{323}", "\u{323}\u{301}"), ("x", "x")]
 }
 
@@ -122,9 +112,7 @@ test "an accent can't be swapped for a look-alike of another combining class" {
   var register = register_of([member], usual_pairs + [("\u{301}", "\u{64e}")])
   answer = register.sign_up("Tu\u{e2}\u{64e}n")
   expect matches(answer) == [(member, "Tua\u{64e}\u{302}n", "Tua\u{302}\u{301}n")]
-  expect pieces(answer)
-      .filter(piece => piece.left != piece.right)
-      .map(piece => (piece.left, piece.right))
+  expect sides(pieces_of(answer).filter(piece => piece.left != piece.right))
     == [("\u{64e}\u{302}", "\u{302}\u{301}")]
 
   reordered = "Tua\u{301}\u{302}n"
@@ -166,10 +154,8 @@ test "an answer is put into words" {
   ]
 }
 
-// The reserved name that the answer gives, and then the two forms that matched.
 fn reservation(answer: Answer) -> (Text, Text, Text)? {
-  :reserved(collision) = answer else return none
-  (collision.name, collision.forms.0, collision.forms.1)
+  if answer is :reserved(collision) { summary(collision) } else { none }
 }
 
 test "a name is blocked until everything that it collides with is gone" {

@@ -1,10 +1,5 @@
-import lookalike { Collision, Hidden, Mixing, Register, Restyling, Stray }
-import ./sample { register_of, usual_pairs, usual_scripts }
-
-// The other name, and then the two forms that matched.
-fn summary(collision: Collision) -> (Text, Text, Text) {
-  (collision.name, collision.forms.0, collision.forms.1)
-}
+import lookalike { Hidden, Mixing, Register, Restyling, Stray }
+import ./sample { register_of, summary, usual_pairs, usual_scripts }
 
 // Tries a spelling that has to be refused, and checks that the register is as it was.
 fn refusal(edit register: Register, name: Str) -> Restyling {

@@ -1,5 +1,5 @@
 // What the tests of registers share.
-import lookalike { Pair, Register, ScriptRange, Scripts, TurnedAway }
+import lookalike { Answer, Collision, Pair, Piece, Register, ScriptRange, Scripts, TurnedAway }
 
 pub const usual_pairs: List<Pair> = [
   ("rn", "m"),
@@ -32,6 +32,21 @@ pub fn register_of(names: [Text], pairs: [Pair] = usual_pairs) -> Register {
   var register = Register.new(pairs, usual_scripts())
   for name in names { expect register.sign_up(name) == :welcome }
   register
+}
+
+// The other name, and then the two forms that matched.
+pub fn summary(collision: Collision) -> (Text, Text, Text) {
+  (collision.name, collision.forms.0, collision.forms.1)
+}
+
+// A summary for each member that the answer has a look-alike of.
+pub fn matches(answer: Answer) -> List<(Text, Text, Text)> {
+  if answer is :looks_like(collisions) { collisions.map(each => summary(each)) } else { [] }
+}
+
+pub fn pieces_of(answer: Answer) -> List<Piece> {
+  :looks_like([collision]) = answer else panic("the name looks like one member")
+  collision.pieces
 }
 
 // This is how README.md says to restore a register.
