@@ -1,24 +1,15 @@
 // Runs the package on tables as large as Unicode, on very long chains and on very long names.
-import lookalike { Pair, ScriptRange, Scripts, Table, TableError }
+import lookalike { Pair, ScriptRange, Scripts, Table }
 import unicode
+import ./checks { confirm, timed }
 
 fn main() {
   all = List.filled_by(0x11_0000, code => code).filter_map(code => Char.of(u32(code)))
-  timed("Unicode's decompositions", () => check_decompositions(all))
-  timed("Unicode's scripts", () => check_scripts(all))
-  timed("long chains", () => check_chains(all.last_items(200_000)))
-  timed("pairs of every width", () => check_widths(all.last_items(50_000)))
-  timed("long names", () => check_long_names())
-}
-
-fn timed(label: Str, work: fn() fails TableError | lookalike.ScriptsError) {
-  start = Clock.monotonic()
-  work()
-  Console.print("{label}: {Clock.monotonic() - start}")
-}
-
-fn confirm(is_true: Bool, what: Str) {
-  if not is_true { panic("it isn't true that {what}") }
+  timed("Unicode's decompositions", limit: none, () => check_decompositions(all))
+  timed("Unicode's scripts", limit: none, () => check_scripts(all))
+  timed("long chains", limit: none, () => check_chains(all.last_items(200_000)))
+  timed("pairs of every width", limit: none, () => check_widths(all.last_items(50_000)))
+  timed("long names", limit: none, () => check_long_names())
 }
 
 // Pairs each character with its compatibility decomposition, which is then a reference to compare
@@ -90,19 +81,14 @@ fn check_widths(chars: [Char]) {
       skeleton = look.repeat(width)
       pairs = singles + runs.map(run => (run, skeleton)) + runs.map(run => ("m", run))
       for ordered in [pairs, pairs.reversed()] {
-        table = settle_promptly(ordered, max_expansion: width)
-        confirm(table.skeleton("m") == skeleton, "m is spelled as each run is")
+        // Each takes about a tenth of a second, so the limit leaves room for a slow machine.
+        timed("runs of {width}", 10s, () => {
+          table = Table.new(ordered, max_expansion: width)
+          confirm(table.skeleton("m") == skeleton, "m is spelled as each run is")
+        })
       }
     }
   }
-}
-
-// These tables take about a tenth of a second, so the limit leaves room for a slow machine.
-fn settle_promptly(pairs: [Pair], max_expansion: Size) -> Table {
-  start = Clock.monotonic()
-  table = Table.new(pairs, max_expansion)
-  confirm(Clock.monotonic() - start < 10s, "a table is settled within 10 s")
-  table
 }
 
 fn check_long_names() {

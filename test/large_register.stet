@@ -1,5 +1,6 @@
 // Runs registers of 200,000 names, and registers of very long names.
 import lookalike { Answer, Hidden, Pair, Register, ScriptRange, Scripts }
+import ./checks { confirm, timed }
 
 const count = 200_000
 
@@ -12,31 +13,15 @@ const pairs: List<Pair> = [
   ("\u{200b}", ""),
 ]
 
-fn main() {
-  promptly("many members", 10s, () => check_members())
-  promptly("a move", 30s, () => check_move())
-  promptly("reserved names that all collide", 30s, () => check_reserved())
-  promptly("restyling many members", 10s, () => check_restyling())
-  promptly("restyling past many reserved names", 30s, () => check_restyling_past_reserved())
-  promptly("long names", 30s, () => check_long_names())
-  promptly("long disguises", 30s, () => check_long_disguises())
-}
-
 // Each takes a second or two. Work that grew with the register would take minutes.
-fn promptly(
-  label: Str,
-  limit: Duration,
-  work: fn() fails lookalike.TableError | lookalike.ScriptsError,
-) {
-  start = Clock.monotonic()
-  work()
-  taken = Clock.monotonic() - start
-  Console.print("{label}: {taken}")
-  confirm(taken < limit, "it's done within {limit}")
-}
-
-fn confirm(is_true: Bool, what: Str) {
-  if not is_true { panic("it isn't true that {what}") }
+fn main() {
+  timed("many members", 10s, () => check_members())
+  timed("a move", 30s, () => check_move())
+  timed("reserved names that all collide", 30s, () => check_reserved())
+  timed("restyling many members", 10s, () => check_restyling())
+  timed("restyling past many reserved names", 30s, () => check_restyling_past_reserved())
+  timed("long names", 30s, () => check_long_names())
+  timed("long disguises", 30s, () => check_long_disguises())
 }
 
 fn scripts() -> Scripts {
