@@ -1,6 +1,5 @@
 import lookalike { Answer, Mixing, Pair, Piece, Register, Stray, Table, TableError }
 import unicode
-import ./pieces { sides }
 import ./sample { matches, pieces_of, register_of, restored, summary, usual_pairs, usual_scripts }
 
 test "a register sees through capitals" {
@@ -96,48 +95,6 @@ test "of several pairs that are the same in NFD, a conflict gives the first" {
   for order in [pairs, pairs.reversed()] {
     expect Register.new(order, usual_scripts()) fails :conflict(pair, _) and pair == order[0]
   }
-}
-
-test "an invisible character between two accents is explained" {
-  var register = register_of(["e\u{323}\u{301}x"])
-  disguise = "e\u{301}\u{200b}\u{323}x"
-  answer = register.sign_up(disguise)
-  expect matches(answer) == [("e\u{323}\u{301}x", disguise, "e\u{323}\u{301}x")]
-  expect sides(pieces_of(answer))
-    == [("e", "e"), ("\u{301}\u{200b}\u{323}", "\u{323}\u{301}"), ("x", "x")]
-}
-
-test "an accent can't be swapped for a look-alike of another combining class" {
-  member = "Tu\u{1ea5}n"
-  var register = register_of([member], usual_pairs + [("\u{301}", "\u{64e}")])
-  answer = register.sign_up("Tu\u{e2}\u{64e}n")
-  expect matches(answer) == [(member, "Tua\u{64e}\u{302}n", "Tua\u{302}\u{301}n")]
-  expect sides(pieces_of(answer).filter(piece => piece.left != piece.right))
-    == [("\u{64e}\u{302}", "\u{302}\u{301}")]
-
-  reordered = "Tua\u{301}\u{302}n"
-  expect matches(register.sign_up(reordered)) == [(member, reordered, "Tua\u{302}\u{301}n")]
-  expect register.find(reordered) is none
-  expect register.sign_up("Tu\u{e2}n") == :welcome
-}
-
-test "a table still goes by the order of accents" {
-  table = Table.new(usual_pairs + [("\u{301}", "\u{64e}")])
-  expect not table.clashes("a\u{301}\u{302}", "a\u{302}\u{301}")
-}
-
-test "the order of accents is ignored on one letter, and not across letters" {
-  names: List<Text> = ["s\u{323}\u{327}", "a\u{301}e\u{302}", "a\u{302}e\u{301}", "\u{1d6}"]
-  register = register_of(names, usual_pairs + [("\u{326}", "\u{327}")])
-  expect matches(register.ask("s\u{323}\u{326}"))
-    == [(names[0], "s\u{323}\u{326}", "s\u{327}\u{323}")]
-  expect matches(register.ask("\u{1e7b}")) == [("\u{1d6}", "u\u{304}\u{308}", "u\u{308}\u{304}")]
-}
-
-// This is the limit that README.md gives.
-test "a swap can get past a register if an accent's skeleton isn't an accent" {
-  register = register_of(["a\u{301}\u{323}"], [("\u{301}", "'")])
-  expect register.ask("a'\u{323}") == :welcome
 }
 
 test "an answer is put into words" {

@@ -1,13 +1,19 @@
 // Follows README.md's way to ignore how accents were typed with only a table, inside its limit and
-// outside it.
+// outside it. A register's accents are tested in ../accents.tests.
 import lookalike { Pair, Table }
 import unicode
+import ./sample { usual_pairs }
 
 fn table_of(pairs: [Pair]) -> Table {
   Table.new(pairs.map(pair => (unicode.nfd(pair.0), unicode.nfd(pair.1))))
 }
 
 fn key(table: Table, name: Str) -> Text { unicode.nfd(table.skeleton(unicode.nfd(name))) }
+
+test "a table still goes by the order of accents" {
+  table = Table.new(usual_pairs + [("\u{301}", "\u{64e}")])
+  expect not table.clashes("a\u{301}\u{302}", "a\u{302}\u{301}")
+}
 
 test "pairing accents of two combining classes can give look-alike names different keys" {
   table = table_of([("\u{326}", "\u{327}"), ("\u{200b}", "")])
