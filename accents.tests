@@ -1,7 +1,7 @@
 // Tests how a register treats accents. A table's are tested in tests/table_accents.tests.
 import random
 import ./tests/pieces { expect_smallest_pieces, short_look_alikes, sides }
-import ./tests/sample { matches, pieces_of, register_of, usual_pairs }
+import ./tests/sample { Letter, matches, pieces_of, register_of, usual_pairs }
 
 test "an invisible character between two accents is explained" {
   var register = register_of(["e\u{323}\u{301}x"])
@@ -10,6 +10,27 @@ test "an invisible character between two accents is explained" {
   expect matches(answer) == [("e\u{323}\u{301}x", disguise, "e\u{323}\u{301}x")]
   expect sides(pieces_of(answer))
     == [("e", "e"), ("\u{301}\u{200b}\u{323}", "\u{323}\u{301}"), ("x", "x")]
+}
+
+test "an invisible character between two accents doesn't disguise a name" {
+  var register = register_of(["ᾠδή"])
+  expect register.sign_up("ω\u{345}\u{313}δή") == :taken("ᾠδή")
+  expect register.sign_up("ω\u{345}\u{200b}\u{313}δή") is :looks_like(_)
+}
+
+test "no swap of a look-alike, at any place in a member's name, makes a welcome name" (
+  letters: [Letter; 4],
+) {
+  member = Text.from_chars(letters.map(letter => letter.char))
+  var register = register_of([])
+  if register.sign_up(member) is not :welcome { return }
+
+  for (at, _) in unicode.char_indices(member) {
+    for (part, swapped) in [("", "\u{200b}"), ("m", "rn")] {
+      rest = member[at..].strip_prefix(part) else continue
+      expect register.sign_up(member[..at] + swapped + rest) is :looks_like(_)
+    }
+  }
 }
 
 test "an accent can't be swapped for a look-alike of another combining class" {

@@ -1,6 +1,11 @@
-import lookalike { Answer, Mixing, Pair, Piece, Register, Stray, Table, TableError }
+import lookalike {
+  Answer, Mixing, Pair, Piece, Register, ScriptRange, Scripts, Stray, Table, TableError,
+}
 import unicode
-import ./sample { matches, pieces_of, register_of, restored, summary, usual_pairs, usual_scripts }
+import ./sample {
+  Letter, matches, pieces_of, register_of, restored, summary, usual_pairs, usual_ranges,
+  usual_scripts,
+}
 
 test "a register sees through capitals" {
   var register = register_of(["paypal"])
@@ -56,6 +61,45 @@ test "mixed and blank names are turned away" {
   expect register.sign_up("\u{200b}") == :blank
   expect register.sign_up("") == :blank
   expect register.members().is_empty()
+}
+
+test "normalizing never makes a name mixed, for any character that has a range" {
+  ranges = usual_ranges + [
+    ScriptRange { first: '\u{212a}', last: '\u{212b}', script: "Latin" },
+    ScriptRange { first: '\u{3041}', last: '\u{3096}', script: "Hiragana" },
+    ScriptRange { first: '\u{3099}', last: '\u{309a}', script: "Inherited" },
+    ScriptRange { first: '\u{4e00}', last: '\u{9fff}', script: "Han" },
+    ScriptRange { first: '\u{f900}', last: '\u{faff}', script: "Han" },
+    ScriptRange { first: '\u{2f800}', last: '\u{2fa1f}', script: "Han" },
+  ]
+
+  scripts = Scripts.new(ranges, [["Latin", "Han", "Hiragana"]])
+  var register = Register.new(usual_pairs, scripts)
+  for range in ranges {
+    for code in Int(range.first)..=Int(range.last) {
+      c = Char.of(u32(code)) else panic("these ranges have only characters")
+      for letter in "aяた山".chars {
+        name = "{letter}{c}"
+        if not scripts.is_mixed(name) { expect register.sign_up(name) is not :mixed(_) }
+      }
+    }
+  }
+}
+
+// The zero-width space is the only character that the usual pairs make invisible.
+test "a name is blank exactly when it has nothing visible, whoever came before" (
+  names: List<[Letter?; 2]>,
+) {
+  var register = register_of([])
+  for letters in names {
+    for size in 0..=letters.size {
+      name = Text.from_chars(letters[..size].map(letter => letter?.char else '\u{200b}'))
+      is_blank = letters[..size].all(letter => letter is none)
+      members = register.members()
+      expect (register.sign_up(name) is :blank) == is_blank
+      if is_blank { expect register.members() == members }
+    }
+  }
 }
 
 test "only the form as typed makes a name blank, though others with no key look alike" {

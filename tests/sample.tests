@@ -10,21 +10,29 @@ pub const usual_pairs: List<Pair> = [
   ("\u{200b}", ""),
 ]
 
-pub fn usual_scripts(mixtures: [List<Text>] = []) -> Scripts {
-  ranges = [
-    ScriptRange { first: '\u{0}', last: '@', script: "Common" },
-    ScriptRange { first: '\u{a0}', last: '\u{a0}', script: "Common" },
-    ScriptRange { first: '\u{2000}', last: '\u{206f}', script: "Common" },
-    ScriptRange { first: 'A', last: 'Z', script: "Latin" },
-    ScriptRange { first: 'a', last: 'z', script: "Latin" },
-    ScriptRange { first: '\u{c0}', last: '\u{24f}', script: "Latin" },
-    ScriptRange { first: '\u{1e00}', last: '\u{1eff}', script: "Latin" },
-    ScriptRange { first: '\u{300}', last: '\u{36f}', script: "Inherited" },
-    ScriptRange { first: '\u{64e}', last: '\u{64e}', script: "Inherited" },
-    ScriptRange { first: '\u{400}', last: '\u{4ff}', script: "Cyrillic" },
-  ]
+pub const usual_ranges: List<ScriptRange> = [
+  ScriptRange { first: '\u{0}', last: '@', script: "Common" },
+  ScriptRange { first: '\u{a0}', last: '\u{a0}', script: "Common" },
+  ScriptRange { first: '\u{2000}', last: '\u{206f}', script: "Common" },
+  ScriptRange { first: 'A', last: 'Z', script: "Latin" },
+  ScriptRange { first: 'a', last: 'z', script: "Latin" },
+  ScriptRange { first: '\u{c0}', last: '\u{24f}', script: "Latin" },
+  ScriptRange { first: '\u{1e00}', last: '\u{1eff}', script: "Latin" },
+  ScriptRange { first: '\u{300}', last: '\u{36f}', script: "Inherited" },
+  ScriptRange { first: '\u{64e}', last: '\u{64e}', script: "Inherited" },
+  ScriptRange { first: '\u{400}', last: '\u{4ff}', script: "Cyrillic" },
+]
 
-  Scripts.new(ranges, mixtures)
+pub fn usual_scripts(mixtures: [List<Text>] = []) -> Scripts { Scripts.new(usual_ranges, mixtures) }
+
+// Letters, with and without accents, and marks that NFD puts in a fixed order.
+pub table Letter | char: Char {
+  omega          | 'ω'
+  accented       | 'ᾠ'
+  latin          | 'm'
+  above          | '\u{313}'
+  below          | '\u{323}'
+  iota           | '\u{345}'
 }
 
 // A register that has welcomed each of these names.
