@@ -21,29 +21,45 @@ fn Register.refusal(self, name: Str, keyed: KeyedName, member: Str?) -> Refusal?
   }
 
   claim @is_right_refusal(member, name, result)
+  claim if member is none { (result is none) == @admits(name) }
 
   if keyed.typed_key() == "" { return :blank }
 
-  // No two members share a key, so the first with each key is the only one.
-  var rivals = @member_roll.firsts_with(keyed.keys)
-  rivals.retain(rival => rival != member)
-  prove every other: Text {
-    if @is_rival(member, name, other) { rivals.has(other) }
-  }
-
+  rivals = @rivals_of(name, keyed, member)
   if not rivals.is_empty() {
+    prove @is_rival(member, name, rivals[0])
     collisions = rivals.map(rival => @explained(keyed, rival))
     prove every at, rival in rivals { collisions[at].name == rival }
     return :looks_like(collisions)
   }
 
   if @reserved_against(keyed, member) is some(reserved) {
+    prove @is_reserved(reserved) and @collides(name, reserved)
     return :reserved(@explained(keyed, reserved))
   }
 
   if @scripts.mixing(name) is some(mixing) { return :mixed(mixing) }
   if @table.first_hidden(name) is some(hidden) { return :hides(hidden) }
   none
+}
+
+// The other members that this name collides with, oldest first. `_name` is only for claims.
+fn Register.rivals_of(self, _name: Str, keyed: KeyedName, member: Str?) -> List<Text> {
+  proved require @table.keyed(_name) returns _ and keyed == @table.keyed(_name)
+  claim every rival in result { @is_rival(member, _name, rival) }
+  claim every other: Text {
+    if @is_rival(member, _name, other) { result.has(other) }
+  }
+
+  // No two members share a key, so the first with each key is the only one.
+  var rivals = @member_roll.firsts_with(keyed.keys)
+  prove every rival in rivals { @is_member(rival) and @collides(_name, rival) }
+  prove every other: Text {
+    if @is_member(other) and @collides(_name, other) { rivals.has(other) }
+  }
+
+  rivals.retain(rival => rival != member)
+  rivals
 }
 
 // The earliest reserved name that stands in the way of this name.
