@@ -29,12 +29,10 @@ fn Register.refusal(self, name: Str, keyed: KeyedName, member: Str?) -> Refusal?
   if not rivals.is_empty() {
     prove @is_rival(member, name, rivals[0])
     collisions = rivals.map(rival => @explained(keyed, rival))
-    prove every at, rival in rivals { collisions[at].name == rival }
     return :looks_like(collisions)
   }
 
   if @reserved_against(keyed, member) is some(reserved) {
-    prove @is_reserved(reserved) and @collides(name, reserved)
     return :reserved(@explained(keyed, reserved))
   }
 

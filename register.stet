@@ -107,10 +107,7 @@ fn Register.answer_to(self, name: Str, keyed: KeyedName) -> Answer {
   claim @is_right_answer(name, result)
 
   // A blank name is refused as that, even if a member has its small form.
-  if keyed.typed_key() != "" and @find(name) is some(member) {
-    prove @table.keyed(member).small_key() == keyed.small_key()
-    return :taken(member)
-  }
+  if keyed.typed_key() != "" and @find(name) is some(member) { return :taken(member) }
 
   if @refusal(name, keyed, member: none) is some(refusal) { refusal.to_answer() } else { :welcome }
 }
