@@ -1,13 +1,15 @@
 # lookalike
-A Stet package that keeps a register of names, and turns away a new one that merely looks like an existing one, as "rn" looks like "m", that mixes writing systems, or that hides a character. You supply the look-alike pairs, the script of each range of characters, and the mixtures that are normal.
+This is a Stet package for sign-up forms. It keeps a register of names, and turns away a new name that merely looks like an existing one, as "rn" looks like "m". It also turns away a name that mixes writing systems or hides a character, and it always says why. You supply the look-alike pairs, the script of each range of characters, and the mixtures of scripts that are normal.
 
-Add it to your program with `stet add PATH/TO/THIS/FOLDER names/lookalike`.
+## Signing names up
+Make a program with `stet new signup tool empty`, and in its folder run `stet add PATH/TO/THIS/FOLDER names/lookalike`. Put this in src/main.stet, and run it with `stet run`.
 
 ```stet
 import names/lookalike { Register, ScriptRange, Scripts }
 
 fn main() {
   scripts = Scripts.new([
+    ScriptRange { first: ' ', last: ' ', script: "Common" },
     ScriptRange { first: '0', last: '9', script: "Common" },
     ScriptRange { first: 'A', last: 'Z', script: "Latin" },
     ScriptRange { first: 'a', last: 'z', script: "Latin" },
@@ -18,7 +20,7 @@ fn main() {
 
   var register = Register.new([("rn", "m"), ("I", "l"), ("l", "1"), ("\u{200b}", "")], scripts)
   register.reserve("admin")
-  for name in ["paypal", "PAYPAL", "PaypaI", "Adrnin", "b\u{430}nk"] {
+  for name in ["paypal", "PAYPAL", "PaypaI", "Adrnin", "b\u{430}nk", "anna lee", "bob "] {
     Console.print("{name} {register.sign_up(name)}")
   }
 }
@@ -29,9 +31,13 @@ PAYPAL is taken by "paypal"
 PaypaI looks like "paypal" (in "PaypaI" and "Paypal", "I" looks like "l")
 Adrnin is reserved for "admin" (in "Adrnin" and "Admin", "rn" looks like "m")
 bаnk mixes scripts: expected Latin, but "<U+0430>" is Cyrillic
+anna lee is welcome
+bob  hides " " at byte 3
 ```
 
-demo/main.stet is a whole sign-up desk, which words some of the answers for itself.
+Give a range to every character that you want to allow, including spaces and punctuation. Without the first range above, "anna lee" would be refused as mixed. Before you rely on a register, read its [limits](#limits).
+
+The demo is a sign-up desk that tries a dozen names, and words some of the answers for itself. To run it, type `stet run demo/main.stet` in this folder.
 
 ## The register
 | Call | What it does |
@@ -78,10 +84,10 @@ A `Collision` has the other `name`, the two `forms` that matched with the newcom
 Scripts are checked on the name as it was typed. So give ranges both to accented letters, such as U+00E9, and to the marks that can be typed after a letter, such as U+0301.
 
 ### Hidden characters
-A name hides each of these, which could make it a perfect copy of another. Here, a character is invisible if your pairs make its key empty.
-- A character that changes direction, whatever your pairs say: U+061C, U+200E, U+200F, U+202A to U+202E, or U+2066 to U+2069. U+202E "lapyap" shows as "paypal".
-- White space, as Unicode defines it, that isn't invisible and has only white space and invisible characters between it and an end of the name. Spaces inside a name are allowed.
-- A control character (category Cc), or one that Unicode calls default ignorable, such as U+034F, unless it's invisible.
+Three kinds of character count as hidden, since each could make a name a perfect copy of another. Here, a character is invisible if your pairs make its key empty.
+- A character that changes direction is hidden, whatever your pairs say. Those are U+061C, U+200E, U+200F, U+202A to U+202E, and U+2066 to U+2069. U+202E "lapyap" shows as "paypal".
+- White space, as Unicode defines it, is hidden if it isn't invisible and only white space and invisible characters lie between it and an end of the name. A space inside a name isn't hidden, though it needs a range in a neutral script, as in the first example.
+- A control character (category Cc), or one that Unicode calls default ignorable, such as U+034F, is hidden unless it's invisible.
 
 Some languages need a joiner, such as U+200C. To permit one, pair it with `""`, and give it a range in a neutral script so that it doesn't make a name mixed. A name then collides with the same name without it.
 
@@ -134,7 +140,7 @@ for member in report {
 If your rules have changed since, restore it under the new ones, which comes to the same as a move. So to keep the members who have a joiner, permit it before you restore.
 
 ### Limits
-The examples here have the pairs "I" ~ "l", "l" ~ "1" and U+200B ~ "".
+The examples here have the pairs "I" ~ "l", "l" ~ "1" and U+200B ~ "", where ~ joins the two sides of a pair.
 
 **Some look-alikes get past a register.**
 - Only a name's four forms are tried, and not every capitalization. "PayPaI", which ends in a capital i, is welcome beside "paypal", though not beside "PayPal".
@@ -162,7 +168,7 @@ A register is built on these, which you can also use by themselves. A table does
 | Call | What it does |
 |-|-|
 | `Table.new(pairs)` | Settles chains of pairs into one mapping, or says why it can't. |
-| `table.skeleton(name)` | Returns the form that all names which look alike share. |
+| `table.skeleton(name)` | Returns the text that all names which look alike share. |
 | `table.clashes(a, b)` | Says whether two names look alike. |
 | `table.explain(a, b)` | Cuts a clash into its smallest matching pieces. It's none if there's no clash. |
 | `Scripts.new(ranges, mixtures, neutral)` | Checks the ranges, mixtures and neutral scripts, and prepares them for lookups. |
@@ -200,25 +206,23 @@ A register is built on these, which you can also use by themselves. A table does
 | `:no_such_neutral` | `neutral` has a script that no range has, other than "Common", "Inherited" or "Unknown" |
 
 ## What's proved
-The proofs are about calls that return or are refused. They take the claims of Stet's own libraries as given. Changing case and putting text in NFD aren't covered, whether you do it or a register does.
+The proofs are about calls that return or are refused, and they take the claims of Stet's own libraries as given.
 
 **The register**
 
-These go by a name's four forms and their keys, and by your pairs in NFD. That a register makes those correctly is only tested. So is every "oldest" and "earliest", and which characters change direction, are control characters, are default ignorable or are invisible.
+These take a name's forms and keys, and the kinds of character that count as hidden, as the code defines them. They go by your pairs in NFD.
 - No two members ever collide, and none is blank, is mixed or hides a character, whatever is done to the register.
 - A name is welcome exactly when it isn't blank or mixed, hides no character, and collides with no member or reserved name.
 - Any other answer is the first that applies. `:taken` gives a member with the same small form, `:looks_like` gives all the members that the name collides with and no others, `:reserved` gives a reserved name that it collides with, and `:hides` gives the first character at fault and its place in bytes. The pieces of each collision join up to its two forms.
 - `find` and `remove` give the member with the same small form, and none if there's none.
 - Signing up, removing, reserving and releasing add or take away just the one name, and change no rule. `members()` and `reserved()` list exactly the members and the reserved names.
 - Restyling changes nobody's place in `members()`, no other member's spelling, no reserved name and no rule. If it isn't done, or the member has that spelling already, the register is exactly as it was.
-- A restyle says `:no_such_member` exactly when `find` gives nobody. It's only refused for a reason that's true of the new spelling. Otherwise it's done, and gives back the old one.
-- A restyle is never refused for a reserved name that the member already collides with. Part of that is checked on every call, as below. That the other reserved names always stand in the way is only tested.
+- A restyle says `:no_such_member` exactly when `find` gives nobody. It's only refused for a reason that's true of the new spelling. If it's done, it gives back the old one.
+- A restyle is never refused for a reserved name that the member already collides with.
 - A new or moved register uses the scripts and pairs that you gave it. If it's refused for a conflict, the pair is one that you passed, the two texts differ, and your pairs lead from each side, in NFD, to its text.
-- A move loses nobody: each old member is kept or is in the report, and nobody else is. Which of the two is only tested. The reserved names are then the old ones and those in the report.
+- A move loses nobody: each old member is kept or is in the report, and nobody else is. The reserved names are then the old ones and those in the report.
 
-**Skeletons**
-
-These are proved for a table, and not for a register. That no swap gets past a register, within the limit on accents under Limits, is only tested.
+**A table's skeletons**
 - The skeleton of a skeleton is itself, and two names clash exactly when their skeletons are equal.
 - Two names clash exactly when some chain of swaps, each of one side of a pair for the other, leads from one to the other. swaps.stet defines that from your pairs alone.
 - A skeleton is the longest spelling of the name that has no invisible characters. Among those as long, it has the lowest code point at each place.
@@ -227,7 +231,7 @@ These are proved for a table, and not for a register. That no swap gets past a r
 
 **Building a table**
 - It always ends. In a table that's accepted, no name clashes with itself plus visible text, so pairs that would expand forever are never accepted. No character is replaced by more than `max_expansion`.
-- Pairs are refused only if they can't be settled. That means that no mapping could give the clashes above, keep within `max_expansion` and delete only invisible characters, as NOTES.md defines those. So the order of the pairs doesn't decide whether they're accepted. Neither is proved for a `max_expansion` of 0.
+- With a `max_expansion` of 1 or more, pairs are refused only if they can't be settled. That means that no mapping could give the clashes above, keep within `max_expansion` and delete only invisible characters, as NOTES.md defines those. So with such a limit, the order of the pairs doesn't decide whether they're accepted.
 - In `:expands_forever`, your pairs lead from each character to visible text that has the next, and at least once to more than that. In `:too_long`, they lead from the character to more visible text than the limit. In `:conflict`, the pair is one of yours, the two texts differ, and your pairs lead from each side to its text.
 
 **Scripts**
@@ -241,19 +245,45 @@ These are proved for a table, and not for a register. That no swap gets past a r
 The proofs above rest on these checks, of which the first two are in `Table.new`.
 - The two sides of each of your pairs clash. Otherwise the table is refused as a conflict, and it's proved that this never happens to one that could be settled.
 - Stet's `graph.dependency_order` makes no claims, so its answer is checked: an order has every character that's replaced, each after its parts, and a cycle is a real one. A wrong answer would panic.
-- Where many reserved names collide with a member, `restyle` finds the one that's in the way by counting. It checks that the member doesn't already collide with that one, and would panic otherwise.
+- Where many reserved names collide with a member, `restyle` finds the one that's in the way by counting. It checks that the member doesn't already collide with that one, and would panic otherwise. That check is part of why a restyle is never refused for such a name.
 
 ## What's only tested
-- That the package's `panic` lines, those checks among them, are never reached.
-- Which error a table gets, and that the pair in `:conflict` is at fault: once the blamed pairs are dropped the table is sound, and none could be put back. Also that its texts are reduced all the way, to their skeletons in that sound table. These and exact skeletons are compared with a slow model on tables of up to seven letters. Tables of 500 characters are tried against planted answers and faults.
-- That an explanation's pieces are as small as possible.
-- That a mixture's fault is reported before a range's.
-- How a tie between expected scripts is broken, the order in which scripts are listed, and the wording of messages.
-- The way to normalize names for a table that's shown above, and its limit.
-- That a swap never changes a register's key within the limit on accents under Limits, which is tried on drawn pairs and names.
-- A register's forms and keys, every "oldest" and "earliest", which two forms explain a collision and how they're cut, who is kept by a move and the answers in its report, and the way to restore a register. These are compared with a slow model, apart from the cuts between reordered accents, which are tried on all short names.
-- That restyling misses no reserved name that stands in the way, and gives the earliest. This is compared with a slow model too.
-- Which characters change direction, are control characters or are default ignorable. Every character is tried against Unicode's lists, and every one that NFD leaves whole is tried as an accent. Which are invisible is compared with the slow model.
-- Which pairs a register refuses.
-- The demo.
-- Speed, on large inputs: Unicode's decompositions, a range for every character, chains of 200,000 pairs, a pair of 50,000 characters and names of a million characters each take about a second or less. Signing up 200,000 names and removing them takes about a second, and reserving and releasing as many that all collide takes about as long. So does restyling 200,000 members. With 200,000 reserved names that collide with the member, a restyle takes 10 to 40 microseconds.
+Tests cover the rest, and no proof does.
+
+**The register**
+- A name's four forms and their keys are compared with a slow model. No proof covers changing case or putting text in NFD, whether you do it or a register does.
+- The same model checks every "oldest" and "earliest", which two forms explain a collision, who is kept by a move and the answers in its report, and the way to restore a register.
+- It also checks that a restyle misses no reserved name that stands in the way, and gives the earliest.
+- The proofs about swaps are for a table. That no swap changes a register's key, apart from the limit on accents, is tried on drawn pairs and names.
+- The cuts between reordered accents are tried on all short names.
+- Every character is tried against Unicode's lists of those that change direction, are control characters or are default ignorable, and every one that NFD leaves whole is tried as an accent. Which characters are invisible is compared with the slow model.
+- Examples check which pairs a register refuses, and most of the limits above.
+
+**Tables and scripts**
+- A slow model checks exact skeletons and which error a table gets, on tables of up to seven letters. It checks that the pair in `:conflict` is at fault, which means that the table is sound once the blamed pairs are dropped, and none could be put back. It also checks that the conflict's texts are reduced all the way, to their skeletons in that sound table.
+- Tables of 500 characters are tried against planted answers and faults.
+- Examples check which pairs are accepted when `max_expansion` is 0.
+- That an explanation's pieces are as small as possible is tried on all short names.
+- The way to normalize names for a table that's shown above is tried inside its limit and outside it.
+- Tests check that a mixture's fault is reported before a range's, how a tie between expected scripts is broken, and the order in which scripts are listed.
+
+**The whole package**
+- No test reaches one of the package's `panic` lines, which include the checks above.
+- Examples check the wording of messages, and the demo.
+- Speed is tested on large inputs. Unicode's decompositions, a range for every character, chains of 200,000 pairs, a pair of 50,000 characters and names of a million characters each take about a second or less. Signing up 200,000 names and removing them takes about a second, and so does restyling as many, or reserving and releasing as many that all collide. With 200,000 reserved names that collide with the member, a restyle takes 10 to 40 microseconds.
+
+## Working on the package
+Run `stet prove` for the proofs, and `stet test --scripts` for the tests. NOTES.md has the rules that a change must keep.
+
+| Files | What they have |
+|-|-|
+| lookalike.stet, settling.stet, explaining.stet | They build a table, and explain its clashes. |
+| scripts.stet, strays.stet | They find a name's scripts, and the characters that don't belong. |
+| register.stet, restyling.stet | They have a register's calls. |
+| refusals.stet, hiding.stet | They have the checks that a sign-up and a restyle share. |
+| forms.stet, accents.stet, collisions.stet | They work out a name's forms and keys, and explain a collision. |
+| roll.stet, reservations.stet, overlaps.stet, tally.stet | They store the names, and find them by key. |
+| swaps.stet, places.stet, former_names.stet, proofs/ | They have terms for claims, and lemmas. None of that is compiled. |
+| The .tests files beside those | They test a file's own subject, and can see what's private. |
+| tests/ | It tests the package as a user sees it. The shared helpers are in sample.tests and pieces.tests. |
+| test/ | Its scripts time the built package on large inputs. |
